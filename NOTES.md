@@ -1,0 +1,17 @@
+# Notes
+
+## Open questions
+- **What is a slice's size?** SPEC.md doesn't say. It's the number of records, and not their bytes.
+- **What does a limit on required links mean,** when a record may never lack one? It's the most
+  records that a candidate may bring with it, and a candidate that needs more is left out whole. It
+  doesn't apply to seeds, which only have to fit the budget.
+
+## Rules that must always hold
+1. No record in my slice lacks a record that it requires.
+2. My slice never has more records than my budget.
+3. Each of my seeds is in the slice, or else I'm told how many records it needs. A seed that fits
+   is never refused.
+4. If I follow the loading order, I load every record once, and never refer to one that isn't
+   there yet. Only the records of a loop of required links have to load together.
+5. When loading ends, every optional link between two records of my slice is in place.
+6. Each record's reason is true, and leads back to one of my seeds within my limits.
