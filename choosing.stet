@@ -8,14 +8,17 @@ type Records<Id: Key> = Map<Id, Record<Id>>
 // What the neighbor function has said so far, even of records that were then left out.
 type LinkCache<Id: Key> = Map<Id, List<Link<Id>>>
 
+// Returns the seeds that didn't fit.
 fn admit_seeds<Id: Key + Copy + Owned, E>(
   edit records: Records<Id>,
   seeds: [Id],
   budget: Size,
   edit cache: LinkCache<Id>,
   neighbors: fn(Id) -> List<Link<Id>> fails E,
-) fails E {
+) -> Map<Id, Shortfall> fails E {
+  var refused = Map<Id, Shortfall>()
   for seed in seeds {
+    if refused.has(seed) { continue }
     if edit records.get(seed) is some(record) {
       record.reason = :seed
       continue
@@ -24,8 +27,26 @@ fn admit_seeds<Id: Key + Copy + Owned, E>(
     room = budget - records.size
     if find_bundle(seed, :seed, records, room, edit cache, neighbors) is some(bundle) {
       admit(edit records, bundle, cache)
+    } else {
+      refused[seed] = measure_shortfall(seed, records, room, edit cache, neighbors)
     }
   }
+
+  refused
+}
+
+// Follows a seed's required links to their end, however far past the budget that is.
+fn measure_shortfall<Id: Key + Copy + Owned, E>(
+  seed: Id,
+  records: Records<Id>,
+  room: Size,
+  edit cache: LinkCache<Id>,
+  neighbors: fn(Id) -> List<Link<Id>> fails E,
+) -> Shortfall fails E {
+  whole = find_bundle(seed, :seed, Map(), Int.max_value(), edit cache, neighbors)
+    else panic("no bundle can outgrow the largest Int")
+
+  Shortfall { size: whole.size, missing: whole.count((id, _) => not records.has(id)), room }
 }
 
 // Returns a candidate and all that it requires, directly or not, apart from what's in `records`.

@@ -22,9 +22,27 @@ pub type Reason<Id> = seed | required(from: Id, name: Text)
 // A record of a slice, with its links as the neighbor function gave them.
 pub data Record<Id> { reason: Reason<Id>, links: List<Link<Id>> }
 
+// Why a seed didn't fit: `missing` was more than `room`.
+pub data Shortfall {
+  // The seed and all that it requires. This is the least budget that would hold it on its own.
+  size: Size,
+  // How many of those records the seeds before it hadn't already brought.
+  missing: Size,
+  // What those seeds had left of the budget.
+  room: Size,
+}
+
+Shortfall is Shown {
+  fn text(self) -> Text {
+    "needs {@size.with_noun("record", "records")} ({@missing} new, with room for {@room})"
+  }
+}
+
 pub type Slice<Id: Key> {
   // In the order that they were admitted.
   pub readonly records: Map<Id, Record<Id>>,
+  // Every seed that isn't in `records`.
+  pub readonly refused_seeds: Map<Id, Shortfall>,
 }
 
 // Returns a slice of at most `budget` records. Seeds are tried in order, and each is admitted with
@@ -37,6 +55,6 @@ pub fn extract<Id: Key + Copy + Owned, E>(
   neighbors: fn(Id) -> List<Link<Id>> fails E,
 ) -> Slice<Id> fails E {
   var records = Map<Id, Record<Id>>(), cache = Map<Id, List<Link<Id>>>()
-  admit_seeds(edit records, seeds, budget, edit cache, neighbors)
-  Slice { records }
+  refused_seeds = admit_seeds(edit records, seeds, budget, edit cache, neighbors)
+  Slice { records, refused_seeds }
 }

@@ -41,6 +41,23 @@ test "a loop of required links is admitted whole or not at all" {
   expect slice_of(rows, ["hen"], 1).records.is_empty()
 }
 
+test "a seed that can't fit is reported with its whole size, which is then enough" {
+  refused = slice_of(shop, ["order 1"], 1).refused_seeds
+  expect refused == Map.of_pairs([("order 1", Shortfall { size: 4, missing: 4, room: 1 })])
+  expect slice_of(shop, ["order 1"], 4).refused_seeds.is_empty()
+}
+
+test "a seed that's crowded out is told what it shares with the seeds before it" {
+  shortfall = slice_of(shop, ["order 2", "order 1"], 4).refused_seeds["order 1"]
+  expect shortfall == Shortfall { size: 4, missing: 2, room: 1 }
+  expect "{shortfall}" == "needs 4 records (2 new, with room for 1)"
+}
+
+test "a repeated seed is reported as it stood at its first try" {
+  refused = slice_of(shop, ["order 1", "tea", "order 1"], 2).refused_seeds
+  expect refused == Map.of_pairs([("order 1", Shortfall { size: 4, missing: 4, room: 2 })])
+}
+
 expect slice_of(shop, [], 9).records.is_empty()
 expect slice_of(shop, ["tea"], 0).records.is_empty()
 
