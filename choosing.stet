@@ -26,7 +26,7 @@ fn admit_seeds<Id: Key + Copy + Owned, E>(
 
     room = budget - records.size
     if find_bundle(seed, :seed, records, room, edit cache, neighbors) is some(bundle) {
-      admit(edit records, bundle, cache)
+      admit(edit records, bundle, 0, cache)
     } else {
       refused[seed] = measure_shortfall(seed, records, room, edit cache, neighbors)
     }
@@ -47,6 +47,67 @@ fn measure_shortfall<Id: Key + Copy + Owned, E>(
     else panic("no bundle can outgrow the largest Int")
 
   Shortfall { size: whole.size, missing: whole.count((id, _) => not records.has(id)), room }
+}
+
+// Follows the optional and one-to-many links of each record in turn, including those that it
+// admits. That's a breadth-first search, so near records get the budget before far ones.
+fn admit_neighbors<Id: Key + Copy + Owned, E>(
+  edit records: Records<Id>,
+  budget: Size,
+  limits: Limits,
+  edit cache: LinkCache<Id>,
+  neighbors: fn(Id) -> List<Link<Id>> fails E,
+) fails E {
+  var tried = Set<Id>(), done: Size = 0
+  while done < records.size < budget {
+    distance = records.value_at(done).distance + 1
+    candidates = candidates_of(records.key_at(done), records.value_at(done), limits)
+    for (candidate, reason) in candidates {
+      if records.has(candidate) or not tried.add(candidate) { continue }
+      room = budget - records.size
+      if find_bundle(candidate, reason, records, room, edit cache, neighbors) is some(bundle) {
+        admit(edit records, bundle, distance, cache)
+      }
+    }
+
+    done += 1
+  }
+}
+
+// The targets of a record's optional and one-to-many links that are within the limits, in order.
+fn candidates_of<Id: Copy + Owned>(
+  id: Id,
+  record: Record<Id>,
+  limits: Limits,
+) -> List<(Id, Reason<Id>)> {
+  var candidates = List<(Id, Reason<Id>)>(), optional_rank: Size = 0
+  for link in record.links {
+    match link {
+      :required(_, _) => {}
+      :optional(name, target) => {
+        if limits.optional.allows(record.distance, optional_rank) {
+          candidates.push((target, :optional(id, name)))
+        }
+
+        optional_rank += 1
+      }
+      :one_to_many(name, targets) => for rank, target in targets {
+        if not limits.one_to_many.allows(record.distance, rank) { break }
+        candidates.push((target, :one_to_many(id, name)))
+      }
+    }
+  }
+
+  candidates
+}
+
+// Whether a record at this distance may follow a link that has `rank` others before it.
+fn Reach.allows(self, distance: Size, rank: Size) -> Bool {
+  is_under(distance, @depth) and is_under(rank, @fan_out)
+}
+
+fn is_under(count: Size, limit: Size?) -> Bool {
+  if limit is some(most) { count < most } else { true }
 }
 
 // Returns a candidate and all that it requires, directly or not, apart from what's in `records`.
@@ -81,7 +142,8 @@ fn find_bundle<Id: Key + Copy + Owned, E>(
 fn admit<Id: Key + Copy + Owned>(
   edit records: Records<Id>,
   bundle: Map<Id, Reason<Id>>,
+  distance: Size,
   cache: LinkCache<Id>,
 ) {
-  for id, reason in bundle { records[id] = Record { reason, links: cache[id] } }
+  for id, reason in bundle { records[id] = Record { reason, distance, links: cache[id] } }
 }

@@ -16,11 +16,32 @@ pub type Link<Id> =
   // The targets belong to the record, as orders do to a customer. It doesn't refer to them itself.
   | one_to_many(name: Text, targets: List<Id>)
 
-// Why a record is in a slice: it's a seed, or the named link of an earlier record led to it.
-pub type Reason<Id> = seed | required(from: Id, name: Text)
+// How far to follow each kind of link. Where a limit is none, only the budget stops the search.
+pub data Limits { optional: Reach = Reach {}, one_to_many: Reach = Reach {} }
 
-// A record of a slice, with its links as the neighbor function gave them.
-pub data Record<Id> { reason: Reason<Id>, links: List<Link<Id>> }
+pub data Reach {
+  // Follow these links only from records whose distance is less than this. So 0 follows none, and
+  // 1 follows those of the seeds and of what they require.
+  depth: Size? = none,
+  // Try only this many, from the start of the list: of a record's optional links, or of a
+  // one-to-many link's targets.
+  fan_out: Size? = none,
+}
+
+// Why a record is in a slice: it's a seed, or the named link of an earlier record led to it.
+pub type Reason<Id> =
+  | seed
+  | required(from: Id, name: Text)
+  | optional(from: Id, name: Text)
+  | one_to_many(from: Id, name: Text)
+
+pub data Record<Id> {
+  reason: Reason<Id>,
+  // How many optional and one-to-many links led here from a seed. Required links don't count.
+  distance: Size,
+  // As the neighbor function gave them.
+  links: List<Link<Id>>,
+}
 
 // Why a seed didn't fit: `missing` was more than `room`.
 pub data Shortfall {
@@ -45,16 +66,19 @@ pub type Slice<Id: Key> {
   pub readonly refused_seeds: Map<Id, Shortfall>,
 }
 
-// Returns a slice of at most `budget` records. Seeds are tried in order, and each is admitted with
-// all that it requires, or not at all.
+// Returns a slice of at most `budget` records. The seeds are tried first, in order, and then the
+// targets of optional and one-to-many links, nearest first. Each candidate is admitted with all
+// that it requires, or not at all.
 //
 // `neighbors` is called at most once for each record. If it fails, so does this call.
 pub fn extract<Id: Key + Copy + Owned, E>(
   seeds: [Id],
   budget: Size,
   neighbors: fn(Id) -> List<Link<Id>> fails E,
+  limits: Limits = Limits {},
 ) -> Slice<Id> fails E {
   var records = Map<Id, Record<Id>>(), cache = Map<Id, List<Link<Id>>>()
   refused_seeds = admit_seeds(edit records, seeds, budget, edit cache, neighbors)
+  admit_neighbors(edit records, budget, limits, edit cache, neighbors)
   Slice { records, refused_seeds }
 }

@@ -5,8 +5,8 @@ fn links_in(rows: Rows, id: Str) -> List<Link<Text>> {
   rows.filter(row => row.0 == id).flat_map(row => row.1)
 }
 
-fn slice_of(rows: Rows, seeds: [Text], budget: Size) -> Slice<Text> {
-  extract(seeds, budget, id => links_in(rows, id))
+fn slice_of(rows: Rows, seeds: [Text], budget: Size, limits: Limits = Limits {}) -> Slice<Text> {
+  extract(seeds, budget, id => links_in(rows, id), limits)
 }
 
 const shop: List<(Text, List<Link<Text>>)> = [
@@ -78,4 +78,67 @@ test "the neighbor function's failure reaches the caller" {
     if id == "peru" { fail NoSuchRecord { id } }
     links_in(shop, id)
   }) fails NoSuchRecord { id: "peru" }
+}
+
+const school: List<(Text, List<Link<Text>>)> = [
+  ("class", [:optional("tutor", "tom"), :one_to_many("pupils", ["pam", "pat", "pia"])]),
+  ("tom", [:required("office", "attic"), :required("contract", "c1")]),
+  ("attic", [:optional("cleaner", "cal"), :optional("guard", "gus")]),
+  ("pam", [:required("class", "class"), :one_to_many("marks", ["m1"])]),
+]
+
+fn ids_around_class(budget: Size, limits: Limits = Limits {}) -> Text {
+  slice_of(school, ["class"], budget, limits).records.keys().join(" ")
+}
+
+test "links are followed nearest first, until the budget is spent" {
+  expect ids_around_class(99) == "class tom attic c1 pam pat pia cal gus m1"
+  expect ids_around_class(6) == "class tom attic c1 pam pat"
+}
+
+test "a candidate that doesn't fit is passed over for smaller ones" {
+  expect ids_around_class(3) == "class pam pat"
+}
+
+test "every seed is tried before any optional link" {
+  expect slice_of(school, ["class", "m1"], 4).records.keys() == ["class", "m1", "pam", "pat"]
+}
+
+test "a record says which link led to it, and required links add no distance" {
+  records = slice_of(school, ["class"], 99).records
+  expect records["tom"].reason == :optional("class", "tutor")
+  expect records["pia"].reason == :one_to_many("class", "pupils")
+  expect ["class", "tom", "attic", "cal"].map(id => records[id].distance) == [0, 1, 1, 2]
+}
+
+test "each kind of link has its own depth" {
+  expect ids_around_class(99, Limits { optional: Reach { depth: 0 } }) == "class pam pat pia m1"
+  expect ids_around_class(99, Limits { one_to_many: Reach { depth: 1 } })
+    == "class tom attic c1 pam pat pia cal gus"
+}
+
+test "each kind of link has its own fan-out" {
+  expect ids_around_class(99, Limits { optional: Reach { fan_out: 1 } })
+    == "class tom attic c1 pam pat pia cal m1"
+
+  expect ids_around_class(99, Limits { one_to_many: Reach { fan_out: 2 } })
+    == "class tom attic c1 pam pat cal gus m1"
+}
+
+test "an endless graph is only read as far as the budget goes" {
+  var calls = 0
+  slice = extract<Int>([1], 50, n => {
+    calls += 1
+    [:optional("next", n * 2), :one_to_many("others", [n * 2 + 1])]
+  })
+
+  expect slice.records.size == 50 and calls == 50
+}
+
+test "a candidate that requires an endless chain is passed over" {
+  slice = extract<Int>([0], 5, n => {
+    if n == 0 { [:optional("chain", 1)] } else { [:required("next", n + 1)] }
+  })
+
+  expect slice.records.keys() == [0]
 }
