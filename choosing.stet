@@ -64,7 +64,7 @@ fn admit_neighbors<Id: Key + Copy + Owned, E>(
     candidates = candidates_of(records.key_at(done), records.value_at(done), limits)
     for (candidate, reason) in candidates {
       if records.has(candidate) or not tried.add(candidate) { continue }
-      room = budget - records.size
+      room = limits.largest_bundle(budget - records.size)
       if find_bundle(candidate, reason, records, room, edit cache, neighbors) is some(bundle) {
         admit(edit records, bundle, distance, cache)
       }
@@ -99,6 +99,11 @@ fn candidates_of<Id: Copy + Owned>(
   }
 
   candidates
+}
+
+// The most records that a candidate may add, itself included, when the budget has this much room.
+fn Limits.largest_bundle(self, room: Size) -> Size {
+  if @required is some(most) { min(room, most + 1) } else { room }
 }
 
 // Whether a record at this distance may follow a link that has `rank` others before it.

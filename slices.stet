@@ -17,7 +17,13 @@ pub type Link<Id> =
   | one_to_many(name: Text, targets: List<Id>)
 
 // How far to follow each kind of link. Where a limit is none, only the budget stops the search.
-pub data Limits { optional: Reach = Reach {}, one_to_many: Reach = Reach {} }
+pub data Limits {
+  // The most records that a candidate may bring with it, not counting itself or those already in
+  // the slice. One that needs more is left out. Seeds only have to fit the budget.
+  required: Size? = none,
+  optional: Reach = Reach {},
+  one_to_many: Reach = Reach {},
+}
 
 pub data Reach {
   // Follow these links only from records whose distance is less than this. So 0 follows none, and

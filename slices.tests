@@ -125,6 +125,16 @@ test "each kind of link has its own fan-out" {
     == "class tom attic c1 pam pat cal gus m1"
 }
 
+test "a candidate that requires too many new records is left out whole" {
+  expect ids_around_class(99, Limits { required: 2 }) == ids_around_class(99)
+  expect ids_around_class(99, Limits { required: 1 }) == "class pam pat pia m1"
+  expect ids_around_class(99, Limits { required: 0 }) == "class pam pat pia m1"
+}
+
+test "the limit on required records doesn't apply to a seed" {
+  expect slice_of(shop, ["order 1"], 4, Limits { required: 0 }).records.size == 4
+}
+
 test "an endless graph is only read as far as the budget goes" {
   var calls = 0
   slice = extract<Int>([1], 50, n => {
