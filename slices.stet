@@ -5,7 +5,9 @@
 
 pub module
 
-part choosing
+import graph
+
+part choosing, loading, ordering
 
 // A link from one record to others. Its name, such as a column's, is only handed back to you.
 pub type Link<Id> =
@@ -65,11 +67,43 @@ Shortfall is Shown {
   }
 }
 
+// One optional link.
+pub data Reference<Id> { from: Id, name: Text, to: Id }
+
+pub data Load<Id> {
+  id: Id,
+  // The record's optional links whose targets aren't there yet. A later step fills in those that
+  // lead to records of the slice.
+  leave_empty: List<Reference<Id>>,
+}
+
+pub type Step<Id> =
+  // All that this record requires has been loaded by earlier steps.
+  | load(Load<Id>)
+  // These require each other, so no order of them works. Load them in one statement, or with the
+  // database's checks deferred. A record that requires itself comes here alone.
+  | load_together(List<Load<Id>>)
+  // Set an optional link that was left empty. Both of its ends have been loaded.
+  | fill_in(Reference<Id>)
+
+// The records that a step loads.
+pub fn Step.loads<Id: Copy>(self) -> List<Load<Id>> {
+  match self {
+    :load(load) => [load]
+    :load_together(loads) => loads
+    :fill_in(_) => []
+  }
+}
+
 pub type Slice<Id: Key> {
   // In the order that they were admitted.
   pub readonly records: Map<Id, Record<Id>>,
   // Every seed that isn't in `records`.
   pub readonly refused_seeds: Map<Id, Shortfall>,
+  // Every record once, and then the optional links that were postponed to break loops.
+  pub readonly loading_order: List<Step<Id>>,
+  // The optional links that stay empty for good, since their targets aren't in the slice.
+  pub readonly dropped_links: List<Reference<Id>>,
 }
 
 // Returns a slice of at most `budget` records. The seeds are tried first, in order, and then the
@@ -86,5 +120,7 @@ pub fn extract<Id: Key + Copy + Owned, E>(
   var records = Map<Id, Record<Id>>(), cache = Map<Id, List<Link<Id>>>()
   refused_seeds = admit_seeds(edit records, seeds, budget, edit cache, neighbors)
   admit_neighbors(edit records, budget, limits, edit cache, neighbors)
-  Slice { records, refused_seeds }
+  loading_order = plan_loading(records)
+  dropped_links = dropped_links_of(records)
+  Slice { records, refused_seeds, loading_order, dropped_links }
 }

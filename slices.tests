@@ -152,3 +152,73 @@ test "a candidate that requires an endless chain is passed over" {
 
   expect slice.records.keys() == [0]
 }
+
+// Writes a link that's left empty as "id-name", a loop in brackets, and a fill-in as "id+name".
+fn outline(slice: Slice<Text>) -> Text {
+  slice.loading_order
+    .map(step => match step {
+      :load(load) => outline_load(load)
+      :load_together(loads) => "[{loads.map(outline_load).sorted().join(" ")}]"
+      :fill_in(link) => "{link.from}+{link.name}"
+    })
+    .join(" ")
+}
+
+fn outline_load(load: Load<Text>) -> Text {
+  load.id + load.leave_empty.map(link => "-{link.name}").join("")
+}
+
+expect outline(slice_of(shop, [], 9)) == ""
+
+test "a record is loaded after what it requires" {
+  expect outline(slice_of(shop, ["order 2"], 9)) == "peru ann order 2"
+}
+
+test "with no loop, an optional link's target is loaded first, and nothing is postponed" {
+  expect outline(slice_of(school, ["tom"], 9)) == "cal gus attic c1 tom"
+}
+
+test "an optional link out of the slice is left empty for good, and is listed" {
+  slice = slice_of(school, ["attic"], 2)
+  expect outline(slice) == "cal attic-guard"
+  expect slice.dropped_links == [Reference<Text> { from: "attic", name: "guard", to: "gus" }]
+}
+
+test "an optional link that wasn't followed is kept if its target is there anyway" {
+  slice = slice_of(school, ["attic", "gus"], 9, Limits { optional: Reach { depth: 0 } })
+  expect outline(slice) == "gus attic-cleaner"
+}
+
+test "a loop is broken at its optional link, from whichever end it's found" {
+  rows: Rows = [("team", [:optional("lead", "lea")]), ("lea", [:required("team", "team")])]
+  expect outline(slice_of(rows, [each("team", "lea")], 9)) == "team-lead lea team+lead"
+}
+
+test "a ring of optional links has only one postponed" {
+  slice = extract<Int>([0], 99, n => [:optional("next", (n + 1) % 20)])
+  expect slice.loading_order.count(step => step is :fill_in(_)) == 1
+}
+
+test "a link that leaves a loop isn't postponed" {
+  rows: Rows = [
+    ("team", [:optional("lead", "lea"), :optional("logo", "png")]),
+    ("lea", [:required("team", "team")]),
+  ]
+
+  expect outline(slice_of(rows, ["team"], 9)) == "png team-lead lea team+lead"
+}
+
+test "a loop of required links loads together, between what it needs and what needs it" {
+  rows: Rows = [
+    ("cake", [:required("egg", "egg")]),
+    ("egg", [:required("hen", "hen"), :required("box", "box")]),
+    ("hen", [:required("egg", "egg")]),
+  ]
+
+  expect outline(slice_of(rows, ["cake"], 9)) == "box [egg hen] cake"
+}
+
+test "a link from a record to itself is a loop too" {
+  expect outline(slice_of([("a", [:required("root", "a")])], ["a"], 1)) == "[a]"
+  expect outline(slice_of([("a", [:optional("boss", "a")])], ["a"], 1)) == "a-boss a+boss"
+}
