@@ -1,0 +1,83 @@
+// Small databases for generated tests, and slow, obvious answers about them.
+
+import random
+import slices { Limits, Link, Reach, Slice }
+
+// With few ids and small limits, links often meet and limits often bite.
+pub type Id = Int where 0 <= it < 7
+pub type Small = Int where 0 <= it <= 3
+pub type Budget = Int where 0 <= it <= 8
+
+pub data World { links: List<List<Link<Int>>>, seeds: List<Int>, budget: Size, limits: Limits }
+
+// What Stet generates and shrinks. `world` makes it into a World.
+pub data Sketch {
+  links: List<(Id, Link<Id>)>,
+  seeds: List<Id>,
+  budget: Budget,
+  limits: [Small?; 5],
+}
+
+pub fn Sketch.world(self) -> World {
+  var links = List.filled(7, List<Link<Int>>())
+  for (from, link) in @links {
+    links[from].push(match link {
+      :required(name, target) => :required(name, target)
+      :optional(name, target) => :optional(name, target)
+      :one_to_many(name, targets) => :one_to_many(name, targets.map(target => Int(target)))
+    })
+  }
+
+  limits = limits_of(@limits.map(limit => limit.map(most => Size(most))))
+  World { links, seeds: @seeds.map(seed => Int(seed)), budget: @budget, limits }
+}
+
+// A larger world than a Sketch, for long chains and loops inside loops.
+pub fn random_world(seed: u64) -> World {
+  var rng = random.new(seed)
+  size = 1 + rng.below(30)
+  most_links = 1 + rng.below(5)
+  links = List.filled_by(size, _ => List.filled_by(rng.below(most_links + 1), at => {
+    match rng.below(5) {
+      0 | 1 => Link<Int>.required("r{at}", rng.below(size))
+      2 | 3 => :optional("o{at}", rng.below(size))
+      else => :one_to_many("m{at}", List.filled_by(rng.below(4), _ => rng.below(size)))
+    }
+  }))
+
+  seeds = List.filled_by(1 + rng.below(4), _ => rng.below(size))
+  limits = List.filled_by(5, _ => if rng.below(3) == 0 { Size.of(rng.below(4)) } else { none })
+  World { links, seeds, budget: rng.below(size + 5), limits: limits_of(limits) }
+}
+
+fn limits_of(limits: [Size?]) -> Limits {
+  Limits {
+    required: limits[0],
+    optional: Reach { depth: limits[1], fan_out: limits[2] },
+    one_to_many: Reach { depth: limits[3], fan_out: limits[4] },
+  }
+}
+
+pub fn World.slice(self) -> Slice<Int> {
+  slices.extract(@seeds, @budget, id => @links[id], @limits)
+}
+
+pub fn World.required(self, id: Int) -> List<Int> {
+  @links[id].filter_map(link => if link is :required(_, target) { target } else { none })
+}
+
+pub fn World.optional(self, id: Int) -> List<(Text, Int)> {
+  @links[id].filter_map(link => if link is :optional(name, target) { (name, target) } else { none })
+}
+
+// A record and all that it requires.
+pub fn World.bundle(self, id: Int) -> Set<Int> { reached(id, from => @required(from)) }
+
+pub fn reached(start: Int, next: fn(Int) -> List<Int>) -> Set<Int> {
+  var found = Set.of([start])
+  loop {
+    before = found.keys()
+    for id in before { found.extend(next(id)) }
+    if found.size == before.size { return found }
+  }
+}
