@@ -13,6 +13,8 @@ fn groups_in_order<Id: Key + Copy + Owned>(records: Records<Id>) -> List<List<Id
   // This keeps to the preferred order, but pulls forward whatever a record requires. All that a
   // loop requires has been seen only by the time of its last member, so that's where the loop goes.
   var groups = List<List<Id>>(), members = List.filled(loops.count, List<Id>())
+
+  // allow(slow-guard): it's one pass over the nodes, and the search makes one anyway.
   for node in required_links.postorder(preferred) {
     label = loops.labels[node]
     members[label].push(records.key_at(node))
