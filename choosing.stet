@@ -16,8 +16,17 @@ fn admit_seeds<Id: Key + Copy + Owned, E>(
   edit cache: LinkCache<Id>,
   neighbors: fn(Id) -> List<Link<Id>> fails E,
 ) -> Map<Id, Shortfall> fails E {
+  proved require records.size <= budget and is_complete(records)
+  claim if succeeds { records.size <= budget and is_complete(records) }
+  claim if succeeds {
+    every seed in seeds { records.has(seed) or result.has(seed) }
+  }
+
   var refused = Map<Id, Shortfall>()
-  for seed in seeds {
+  for at, seed in seeds {
+    invariant records.size <= budget and is_complete(records)
+    invariant every earlier in seeds[..at] { records.has(earlier) or refused.has(earlier) }
+
     if refused.has(seed) { continue }
     if edit records.get(seed) is some(record) {
       record.reason = :seed
@@ -58,11 +67,23 @@ fn admit_neighbors<Id: Key + Copy + Owned, E>(
   edit cache: LinkCache<Id>,
   neighbors: fn(Id) -> List<Link<Id>> fails E,
 ) fails E {
+  proved require records.size <= budget and is_complete(records)
+  claim if succeeds { records.size <= budget and is_complete(records) }
+  claim if succeeds {
+    every id, _ in old records { records.has(id) }
+  }
+
   var tried = Set<Id>(), done: Size = 0
   while done < records.size < budget {
+    invariant records.size <= budget and is_complete(records)
+    invariant every id, _ in old records { records.has(id) }
+
     distance = records.value_at(done).distance + 1
     candidates = candidates_of(records.key_at(done), records.value_at(done), limits)
     for (candidate, reason) in candidates {
+      invariant records.size <= budget and is_complete(records)
+      invariant every id, _ in old records { records.has(id) }
+
       if records.has(candidate) or not tried.add(candidate) { continue }
       room = limits.largest_bundle(budget - records.size)
       if find_bundle(candidate, reason, records, room, edit cache, neighbors) is some(bundle) {
@@ -125,14 +146,28 @@ fn find_bundle<Id: Key + Copy + Owned, E>(
   edit cache: LinkCache<Id>,
   neighbors: fn(Id) -> List<Link<Id>> fails E,
 ) -> Map<Id, Reason<Id>>? fails E {
+  claim if succeeds and result is some(found) {
+    found.has(candidate) and found.size <= room and is_whole(found, records, cache)
+  }
+
   // The map is also the search's queue, since it keeps its entries in order.
   var bundle = Map<Id, Reason<Id>>(), done: Size = 0
   bundle[candidate] = reason
   while done < bundle.size {
+    invariant bundle.has(candidate) and done <= bundle.size
+    invariant done < bundle.size or bundle.size <= room
+    invariant every i in 0..done { is_covered(bundle.key_at(i), bundle, records, cache) }
+
     if bundle.size > room { return none }
     id = copy bundle.key_at(done)
     if not cache.has(id) { cache[id] = neighbors(id) }
-    for link in cache[id] {
+    spec before = bundle
+    for at, link in cache[id] {
+      invariant bundle.size >= before.size
+      invariant every i in 0..before.size { bundle.key_at(i) == before.key_at(i) }
+      invariant every other, _ in before { bundle.has(other) }
+      invariant are_met(cache[id][..at], bundle, records)
+
       if link is :required(name, target) and not records.has(target) and not bundle.has(target) {
         bundle[target] = :required(id, name)
       }
@@ -150,5 +185,45 @@ fn admit<Id: Key + Copy + Owned>(
   distance: Size,
   cache: LinkCache<Id>,
 ) {
-  for id, reason in bundle { records[id] = Record { reason, distance, links: cache[id] } }
+  proved require is_complete(records) and is_whole(bundle, records, cache)
+  claim is_complete(records) and records.size <= old records.size + bundle.size
+  claim every id, _ in old records { records.has(id) }
+  claim every id, _ in bundle { records.has(id) }
+
+  for id, reason in bundle {
+    invariant every _, record in records { are_met(record.links, bundle, old records) }
+    invariant every other, _ in old records { records.has(other) }
+    invariant every other, _ in bundle { _rest.has(other) or records.has(other) }
+    invariant records.size + _rest.size() <= old records.size + bundle.size
+
+    records[id] = Record { reason, distance, links: cache[id] }
+  }
+}
+
+// All that a bundle's records require is in the bundle or in `records`.
+spec fn is_whole<Id: Key>(
+  bundle: Map<Id, Reason<Id>>,
+  records: Records<Id>,
+  cache: LinkCache<Id>,
+) -> Bool {
+  every id, _ in bundle { is_covered(id, bundle, records, cache) }
+}
+
+spec fn is_covered<Id: Key>(
+  id: Id,
+  bundle: Map<Id, Reason<Id>>,
+  records: Records<Id>,
+  cache: LinkCache<Id>,
+) -> Bool {
+  cache.has(id) and are_met(cache[id], bundle, records)
+}
+
+spec fn are_met<Id: Key>(
+  links: [Link<Id>],
+  bundle: Map<Id, Reason<Id>>,
+  records: Records<Id>,
+) -> Bool {
+  every link in links {
+    if link is :required(_, target) { records.has(target) or bundle.has(target) }
+  }
 }

@@ -7,7 +7,7 @@ pub module
 
 import graph
 
-part choosing, loading, ordering
+part choosing, loading, ordering, rules
 
 // A link from one record to others. Its name, such as a column's, is only handed back to you.
 pub type Link<Id> =
@@ -117,6 +117,14 @@ pub fn extract<Id: Key + Copy + Owned, E>(
   neighbors: fn(Id) -> List<Link<Id>> fails E,
   limits: Limits = Limits {},
 ) -> Slice<Id> fails E {
+  claim if succeeds {
+    result.records.size <= budget and is_complete(result.records)
+  }
+
+  claim if succeeds {
+    every seed in seeds { result.records.has(seed) or result.refused_seeds.has(seed) }
+  }
+
   var records = Map<Id, Record<Id>>(), cache = Map<Id, List<Link<Id>>>()
   refused_seeds = admit_seeds(edit records, seeds, budget, edit cache, neighbors)
   admit_neighbors(edit records, budget, limits, edit cache, neighbors)

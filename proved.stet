@@ -1,0 +1,15 @@
+// A generic function is proved for the types and closures that it's given. This file gives
+// `extract` every database there could be, with numbers for ids. Users can't import it.
+
+import ./slices { Limits, Link, Slice }
+
+pub data NoSuchRecord {}
+
+pub fn extract_from(
+  database: Map<Int, List<Link<Int>>>,
+  seeds: [Int],
+  budget: Size,
+  limits: Limits,
+) -> Slice<Int> {
+  slices.extract(seeds, budget, id => database.get(id) else fail NoSuchRecord {}, limits)
+}
