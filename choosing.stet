@@ -22,9 +22,17 @@ fn admit_seeds<Id: Key + Copy + Owned, E>(
     every seed in seeds { records.has(seed) or result.has(seed) }
   }
 
+  claim if succeeds and is_faithful(old records, old cache, neighbors) {
+    is_faithful(records, cache, neighbors)
+  }
+
   var refused = Map<Id, Shortfall>()
   for at, seed in seeds {
     invariant records.size <= budget and is_complete(records)
+    invariant if is_faithful(old records, old cache, neighbors) {
+      is_faithful(records, cache, neighbors)
+    }
+
     invariant every earlier in seeds[..at] { records.has(earlier) or refused.has(earlier) }
 
     if refused.has(seed) { continue }
@@ -52,6 +60,8 @@ fn measure_shortfall<Id: Key + Copy + Owned, E>(
   edit cache: LinkCache<Id>,
   neighbors: fn(Id) -> List<Link<Id>> fails E,
 ) -> Shortfall fails E {
+  claim if succeeds and is_true_cache(old cache, neighbors) { is_true_cache(cache, neighbors) }
+
   whole = find_bundle(seed, :seed, Map(), Int.max_value(), edit cache, neighbors)
     else panic("no bundle can outgrow the largest Int")
 
@@ -73,15 +83,27 @@ fn admit_neighbors<Id: Key + Copy + Owned, E>(
     every id, _ in old records { records.has(id) }
   }
 
+  claim if succeeds and is_faithful(old records, old cache, neighbors) {
+    is_faithful(records, cache, neighbors)
+  }
+
   var tried = Set<Id>(), done: Size = 0
   while done < records.size < budget {
     invariant records.size <= budget and is_complete(records)
+    invariant if is_faithful(old records, old cache, neighbors) {
+      is_faithful(records, cache, neighbors)
+    }
+
     invariant every id, _ in old records { records.has(id) }
 
     distance = records.value_at(done).distance + 1
     candidates = candidates_of(records.key_at(done), records.value_at(done), limits)
     for (candidate, reason) in candidates {
       invariant records.size <= budget and is_complete(records)
+      invariant if is_faithful(old records, old cache, neighbors) {
+        is_faithful(records, cache, neighbors)
+      }
+
       invariant every id, _ in old records { records.has(id) }
 
       if records.has(candidate) or not tried.add(candidate) { continue }
@@ -150,6 +172,8 @@ fn find_bundle<Id: Key + Copy + Owned, E>(
     found.has(candidate) and found.size <= room and is_whole(found, records, cache)
   }
 
+  claim if succeeds and is_true_cache(old cache, neighbors) { is_true_cache(cache, neighbors) }
+
   // The map is also the search's queue, since it keeps its entries in order.
   var bundle = Map<Id, Reason<Id>>(), done: Size = 0
   bundle[candidate] = reason
@@ -189,6 +213,9 @@ fn admit<Id: Key + Copy + Owned>(
   claim is_complete(records) and records.size <= old records.size + bundle.size
   claim every id, _ in old records { records.has(id) }
   claim every id, _ in bundle { records.has(id) }
+  claim every id, record in records {
+    cache.get(id) == record.links or (old records).get(id)?.links == record.links
+  }
 
   for id, reason in bundle {
     invariant every _, record in records { are_met(record.links, bundle, old records) }
@@ -226,4 +253,19 @@ spec fn are_met<Id: Key>(
   every link in links {
     if link is :required(_, target) { records.has(target) or bundle.has(target) }
   }
+}
+
+spec fn is_true_cache<Id: Key, E>(
+  cache: LinkCache<Id>,
+  neighbors: fn(Id) -> List<Link<Id>> fails E,
+) -> Bool {
+  every id, cached in cache { neighbors(id) returns links and links == cached }
+}
+
+spec fn is_faithful<Id: Key, E>(
+  records: Records<Id>,
+  cache: LinkCache<Id>,
+  neighbors: fn(Id) -> List<Link<Id>> fails E,
+) -> Bool {
+  has_true_links(records, neighbors) and is_true_cache(cache, neighbors)
 }

@@ -10,3 +10,11 @@ pub spec fn is_complete<Id: Key>(records: Map<Id, Record<Id>>) -> Bool {
     }
   }
 }
+
+// Each record holds just the links that the neighbor function gives for it.
+pub spec fn has_true_links<Id: Key, E>(
+  records: Map<Id, Record<Id>>,
+  neighbors: fn(Id) -> List<Link<Id>> fails E,
+) -> Bool {
+  every id, record in records { neighbors(id) returns links and links == record.links }
+}

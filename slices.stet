@@ -117,6 +117,7 @@ pub fn extract<Id: Key + Copy + Owned, E>(
   neighbors: fn(Id) -> List<Link<Id>> fails E,
   limits: Limits = Limits {},
 ) -> Slice<Id> fails E {
+  claim if succeeds { has_true_links(result.records, neighbors) }
   claim if succeeds {
     result.records.size <= budget and is_complete(result.records)
   }
