@@ -118,6 +118,7 @@ pub fn extract<Id: Key + Copy + Owned, E>(
   limits: Limits = Limits {},
 ) -> Slice<Id> fails E {
   claim if succeeds { has_true_links(result.records, neighbors) }
+  claim if succeeds { loads_safely(result.loading_order, result.records) }
   claim if succeeds {
     result.records.size <= budget and is_complete(result.records)
   }
