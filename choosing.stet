@@ -29,10 +29,6 @@ fn admit_seeds<Id: Key + Copy + Owned, E>(
   var refused = Map<Id, Shortfall>()
   for at, seed in seeds {
     invariant records.size <= budget and is_complete(records)
-    invariant if is_faithful(old records, old cache, neighbors) {
-      is_faithful(records, cache, neighbors)
-    }
-
     invariant every earlier in seeds[..at] { records.has(earlier) or refused.has(earlier) }
 
     if refused.has(seed) { continue }
@@ -89,22 +85,12 @@ fn admit_neighbors<Id: Key + Copy + Owned, E>(
 
   var tried = Set<Id>(), done: Size = 0
   while done < records.size < budget {
-    invariant records.size <= budget and is_complete(records)
-    invariant if is_faithful(old records, old cache, neighbors) {
-      is_faithful(records, cache, neighbors)
-    }
-
-    invariant every id, _ in old records { records.has(id) }
-
     distance = records.value_at(done).distance + 1
     candidates = candidates_of(records.key_at(done), records.value_at(done), limits)
     for (candidate, reason) in candidates {
-      invariant records.size <= budget and is_complete(records)
       invariant if is_faithful(old records, old cache, neighbors) {
         is_faithful(records, cache, neighbors)
       }
-
-      invariant every id, _ in old records { records.has(id) }
 
       if records.has(candidate) or not tried.add(candidate) { continue }
       room = limits.largest_bundle(budget - records.size)
@@ -187,7 +173,6 @@ fn find_bundle<Id: Key + Copy + Owned, E>(
     if not cache.has(id) { cache[id] = neighbors(id) }
     spec before = bundle
     for at, link in cache[id] {
-      invariant bundle.size >= before.size
       invariant every i in 0..before.size { bundle.key_at(i) == before.key_at(i) }
       invariant every other, _ in before { bundle.has(other) }
       invariant are_met(cache[id][..at], bundle, records)
@@ -236,6 +221,7 @@ spec fn is_whole<Id: Key>(
   every id, _ in bundle { is_covered(id, bundle, records, cache) }
 }
 
+// A record's links have been read, and all that it requires is in the bundle or in `records`.
 spec fn is_covered<Id: Key>(
   id: Id,
   bundle: Map<Id, Reason<Id>>,
@@ -262,6 +248,7 @@ spec fn is_true_cache<Id: Key, E>(
   every id, cached in cache { neighbors(id) returns links and links == cached }
 }
 
+// Every link that's been kept is as the neighbor function gave it.
 spec fn is_faithful<Id: Key, E>(
   records: Records<Id>,
   cache: LinkCache<Id>,

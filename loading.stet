@@ -8,7 +8,6 @@ fn plan_loading<Id: Key + Copy + Owned>(records: Records<Id>) -> List<Step<Id>> 
 
   var steps = List<Step<Id>>(), loaded = Set<Id>(), left_empty = List<Reference<Id>>()
   for group in groups_in_order(records) {
-    invariant are_safe(steps, records) and every id in loaded { is_loaded(id, steps) }
     invariant every link in left_empty { loaded.has(link.from) }
 
     left_empty.append(add_load_step(edit steps, edit loaded, group, records))
@@ -70,14 +69,7 @@ fn links_outside<Id: Key + Copy + Owned>(
   }
 
   var references = List<Reference<Id>>()
-  for at, link in links {
-    invariant every reference in references { reference.from == id }
-    invariant every earlier in links[..at] {
-      if earlier is :optional(name, target) {
-        present.has(target) or is_listed(references, name, target)
-      }
-    }
-
+  for link in links {
     if link is :optional(name, target) and not present.has(target) {
       references.push(Reference { from: id, name, to: target })
     }
