@@ -15,3 +15,17 @@
    there yet. Only the records of a loop of required links have to load together.
 5. When loading ends, every optional link between two records of my slice is in place.
 6. Each record's reason is true, and leads back to one of my seeds within my limits.
+
+## Other rules
+- A seed that's given twice counts once. A seed that an earlier one requires has the reason `:seed`.
+- A record is tried as a candidate only once. One that's passed over for the `required` limit can
+  still come in later, as a requirement of another.
+- A fan-out counts the targets as they're listed, including those that are already in the slice or
+  don't fit.
+- An optional link is kept whenever its target is in the slice, even if a limit stopped the search
+  from following it.
+- A record that requires itself is a loop of one, and gets a `:load_together` step.
+- An optional link to its own record, or within one `:load_together` step, is postponed.
+- Fill-ins come after all the loads. They aren't always the fewest that would break the loops.
+- If the neighbor function fails, even for a record that wouldn't have been admitted, `extract`
+  fails with the same failure and returns no slice.

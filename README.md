@@ -1,2 +1,79 @@
 # slices
-Extracts a small, complete sample of linked records around chosen seeds, within a budget.
+A Stet package that takes a small, complete sample of linked records, so that a test can have realistic data without a copy of the whole database. You give it seeds, a budget and a function that lists a record's links. It gives back the records, why each is there, and an order in which to load them.
+
+Add it with `stet add PATH/TO/THIS/FOLDER local/slices`, and then:
+
+```stet
+import local/slices { Limits, Link, Reach }
+
+// A real one would ask the database. It may use ports, and should fail for an id that isn't there.
+fn links_of(id: Text) -> List<Link<Text>> {
+  match id {
+    "ann" | "bo" | "cy" => [:required("team_id", "sales")]
+    "sales" => [:optional("lead_id", "bo"), :one_to_many("staff", ["ann", "bo", "cy"])]
+    else => []
+  }
+}
+
+fn main() {
+  limits = Limits { one_to_many: Reach { fan_out: 2 } }
+  slice = slices.extract<Text>(["ann"], 10, links_of, limits)
+  for seed, shortfall in slice.refused_seeds { Console.print("left out {seed}: {shortfall}") }
+  for step in slice.loading_order {
+    match step {
+      :load(load) => Console.print("insert {load.id} {load.leave_empty.map(link => link.name)}")
+      :load_together(loads) => Console.print("insert at once {loads.map(load => load.id)}")
+      :fill_in(link) => Console.print("set {link.name} of {link.from} to {link.to}")
+    }
+  }
+}
+```
+
+It prints this, with the links to leave empty in brackets:
+
+```text
+insert sales ["lead_id"]
+insert bo []
+insert ann []
+set lead_id of sales to bo
+```
+
+An id can be of any type that can be a Map's key. demo/main.stet uses a table and a key, and also shows reasons, a refused seed and a loop of required links.
+
+## How records are chosen
+The budget is a number of records. The seeds are tried first, in order. Then come the targets of optional and one-to-many links, nearest first, in the order that your function lists them. Each candidate is admitted with all that it requires, or else passed over.
+
+A record's *distance* is the number of optional and one-to-many links that led to it from a seed. Every limit is off unless you set it.
+
+| Link | Meaning | Limits |
+|-|-|-|
+| `:required(name, id)` | The record can't exist without the target. | `required` is the most new records that a candidate may bring with it. Seeds are exempt. |
+| `:optional(name, id)` | The record refers to the target, but that can be left empty. | `optional.depth` follows them only from records at less than that distance. `optional.fan_out` tries only a record's first few. |
+| `:one_to_many(name, ids)` | The targets belong to the record. If they refer back to it, say so in their own links. | `one_to_many.depth` is as above. `one_to_many.fan_out` tries only a link's first few targets. |
+
+## What you get
+| Field | What it holds |
+|-|-|
+| `records` | Each id, with its `reason`, `distance` and `links`. A reason is `:seed`, or the record and link that led to it. |
+| `refused_seeds` | Each seed that didn't fit, with the `size` that it needs alone, how many of those records were `missing`, and the `room` that was left. |
+| `loading_order` | Steps that `:load` one record, `:load_together` a loop of required links, or `:fill_in` an optional link that was postponed to break a loop. |
+| `dropped_links` | The optional links that stay empty, because their targets aren't in the slice. |
+
+## What it costs
+Your function is called at most once for each record. A slice of 200,000 records takes about half a second, apart from those calls. What doesn't fit costs more:
+- A candidate's requirements are read until they outgrow the room that's left. Many such candidates take time in proportion to their number times the budget, unless you set `required`.
+- A refused seed's requirements are read to their end, to find its size. To stop that, have your function fail.
+
+## What's proved
+These hold for every slice that's returned, whatever the seeds, budget, limits and links. They're proved with Ints for ids (proved.stet), and with the demo's records.
+- No record lacks one that it requires.
+- The slice has no more records than the budget.
+- Every seed is in the slice or among the refused seeds.
+- Each record's `links` are the ones that your function gave. This proof covers only functions that change nothing and use no ports.
+
+One rule is checked on every call, and it's proved that no slice is returned without passing that check: the loading order loads every record, and no step refers to a record that isn't there yet. A bad order would be a panic.
+
+The rest is only tested, on generated databases against plain models and a pretend database:
+- What fits is admitted, the limits are kept, and the reasons and the refused seeds' sizes are right.
+- No record is loaded twice, and only true loops load together.
+- A link is postponed only if it's on a loop, and is always filled in afterward.
