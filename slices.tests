@@ -61,14 +61,35 @@ test "a repeated seed is reported as it stood at its first try" {
 expect slice_of(shop, [], 9).records.is_empty()
 expect slice_of(shop, ["tea"], 0).records.is_empty()
 
-test "the neighbor function is asked about a record only once" {
+// The ids that the neighbor function is asked about, in order.
+fn asked_about(rows: Rows, seeds: [Text], budget: Size) -> List<Text> {
   var asked = List<Text>()
-  _ = extract<Text>(["order 1", "order 2", "order 1"], 3, id => {
+  _ = extract(seeds, budget, id => {
     asked.push(id)
-    links_in(shop, id)
+    links_in(rows, id)
   })
 
+  asked
+}
+
+test "the neighbor function is asked about a record only once" {
+  asked = asked_about(shop, ["order 1", "order 2", "order 1"], 3)
   expect asked.has("ann") and Set.of(asked).size == asked.size
+}
+
+const depot: List<(Text, List<Link<Text>>)> = [
+  ("depot", [:one_to_many("stock", ["van", "bus", "engine"])]),
+  ("van", [:required("engine", "engine")]),
+  ("bus", [:required("engine", "engine")]),
+  ("engine", [:required("fuel", "fuel")]),
+]
+
+test "what was read for a candidate that didn't fit isn't read again for the next" {
+  expect asked_about(depot, ["depot"], 3) == ["depot", "van", "engine", "bus", "fuel"]
+}
+
+test "what was read for a refused seed isn't read again for a candidate" {
+  expect asked_about(depot, ["depot", "van"], 3) == ["depot", "van", "engine", "fuel", "bus"]
 }
 
 data NoSuchRecord { id: Text }

@@ -10,7 +10,13 @@ test "a larger world's slice keeps the rules" {
 }
 
 fn check(world: World) {
-  slice = world.slice()
+  var asked = List<Int>()
+  slice = slices.extract(world.seeds, world.budget, id => {
+    asked.push(id)
+    world.links[id]
+  }, world.limits)
+
+  expect Set.of(asked).size == asked.size
   expect slice.records.size <= world.budget
   for id, record in slice.records {
     expect record.links == world.links[id]
