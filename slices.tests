@@ -152,6 +152,28 @@ test "a candidate that requires too many new records is left out whole" {
   expect ids_around_class(99, Limits { required: 0 }) == "class pam pat pia m1"
 }
 
+// The desk needs two new records when the room lists it, and one when the lamp does.
+const study: List<(Text, List<Link<Text>>)> = [
+  ("room", [:one_to_many("things", ["desk", "lamp"])]),
+  ("desk", [:required("maker", "acme"), :required("wood", "oak")]),
+  ("lamp", [:required("maker", "acme"), :optional("stands_on", "desk")]),
+]
+
+test "a candidate that was passed over isn't tried again, even when it would now fit" {
+  slice = slice_of(study, ["room"], 99, Limits { required: 1 })
+  expect slice.records.keys() == ["room", "lamp", "acme"]
+}
+
+test "a candidate that was passed over can still come in as another's requirement" {
+  more: Rows = [
+    ("room", [:one_to_many("extras", ["oak", "drawer"])]),
+    ("drawer", [:required("part_of", "desk")]),
+  ]
+
+  slice = slice_of(study + more, ["room"], 99, Limits { required: 1 })
+  expect slice.records["desk"].reason == :required("drawer", "part_of")
+}
+
 test "the limit on required records doesn't apply to a seed" {
   expect slice_of(shop, ["order 1"], 4, Limits { required: 0 }).records.size == 4
 }

@@ -25,6 +25,7 @@ fn check(world: World) {
   }
 
   check_seeds(world, slice)
+  check_candidates(world, slice)
   check_nothing_is_missed(world, slice)
 }
 
@@ -45,6 +46,29 @@ fn check_seeds(world: World, slice: Slice<Int>) {
   expect slice.refused_seeds == refused
   expect Set.of(slice.records.filter((_, record) => record.distance == 0).keys()) == admitted
   expect world.seeds.all(seed => slice.records.has(seed) != refused.has(seed))
+}
+
+// The model starts from what the seeds brought, and gives each target in reach one try.
+fn check_candidates(world: World, slice: Slice<Int>) {
+  var admitted = Set.of(slice.records.filter((_, record) => record.distance == 0).keys())
+  candidates = Set.of(slice.records.keys().flat_map(id => targets_in_reach(world, slice, id)))
+  for candidate in candidates {
+    missing = world.bundle(candidate).difference(admitted)
+    if world.limits.required is some(most) and missing.size - 1 > most { continue }
+    if admitted.size + missing.size <= world.budget { admitted.add_all(missing) }
+  }
+
+  expect Set.of(slice.records.keys()) == admitted
+}
+
+fn targets_in_reach(world: World, slice: Slice<Int>, id: Int) -> List<Int> {
+  optional = optional_in_reach(world, slice, id)
+  world.links[id].flat_map(link => match link {
+    :optional(name, target) if optional.has((name, target)) => [target]
+    :one_to_many(_, targets) =>
+      in_reach(targets, world.limits.one_to_many, slice.records[id].distance)
+    else => List<Int>()
+  })
 }
 
 fn check_reason(world: World, slice: Slice<Int>, id: Int) {
@@ -102,7 +126,7 @@ fn many_in_reach(world: World, slice: Slice<Int>, id: Int) -> List<(Text, Int)> 
   found
 }
 
-fn in_reach(targets: [(Text, Int)], reach: Reach, distance: Int) -> List<(Text, Int)> {
+fn in_reach<T: Copy + Owned>(targets: [T], reach: Reach, distance: Int) -> List<T> {
   if reach.depth is some(depth) and distance >= depth { return [] }
   copy targets.first_items(reach.fan_out else targets.size)
 }
