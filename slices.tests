@@ -196,6 +196,27 @@ test "a candidate that requires an endless chain is passed over" {
   expect slice.records.keys() == [0]
 }
 
+// How many records are read for a seed with three candidates, each of which needs an endless chain.
+fn reads_of_chains(budget: Size, limits: Limits) -> Int {
+  var calls = 0
+  _ = extract<Int>([0], budget, n => {
+    calls += 1
+    if n == 0 { [:one_to_many("chains", [1, 2, 3])] } else { [:required("next", n + 3)] }
+  }, limits)
+
+  calls
+}
+
+test "a candidate is read no further than the limit on required records, whatever the budget" {
+  most = each(0..4)
+  expect reads_of_chains(each(5, 1000), Limits { required: most }) == 1 + 3 * (1 + most)
+}
+
+test "a candidate is read no further than the room that's left, whatever the limit" {
+  expect reads_of_chains(5, Limits {}) == 1 + 3 * 4
+  expect reads_of_chains(5, Limits { required: 1000 }) == 1 + 3 * 4
+}
+
 // Writes a link that's left empty as "id-name", a loop in brackets, and a fill-in as "id+name".
 fn outline(slice: Slice<Text>) -> Text {
   slice.loading_order
