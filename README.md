@@ -61,7 +61,7 @@ A record's *distance* is the number of optional and one-to-many links that led t
 
 ## What it costs
 Your function is called at most once for each record. A slice of 200,000 records takes about half a second, apart from those calls. What doesn't fit costs more:
-- A candidate's requirements are read until they outgrow the room that's left. Many such candidates take time in proportion to their number times the budget, unless you set `required`.
+- A candidate's requirements are read until they outgrow the room that's left. Many such candidates take time in proportion to their number times the budget, unless you set `required`. Then each costs at most one pass over its own links, and over those of `required` other records.
 - A refused seed's requirements are read to their end, to find its size. To stop that, have your function fail.
 
 ## What's proved

@@ -178,6 +178,7 @@ fn find_bundle<Id: Key + Copy + Owned, E>(
       invariant are_met(cache[id][..at], bundle, records)
 
       if link is :required(name, target) and not records.has(target) and not bundle.has(target) {
+        if bundle.size >= room { return none }
         bundle[target] = :required(id, name)
       }
     }

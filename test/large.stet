@@ -1,18 +1,24 @@
 // Takes slices of 200,000 records, in shapes that would expose recursion or quadratic work.
 
-import slices { Link, Slice }
+import slices { Limits, Link, Slice }
 
 const size = 200_000
+
+// Each shape takes under a second, and would take minutes if its work were quadratic.
+const time_limit = 30s
 
 fn timed(
   shape: Str,
   seeds: [Int],
   budget: Size,
   neighbors: fn(Int) -> List<Link<Int>>,
+  limits: Limits = Limits {},
 ) -> Slice<Int> {
   start = Clock.monotonic()
-  slice = slices.extract(seeds, budget, neighbors)
-  Console.print("{shape}: {Clock.monotonic() - start}")
+  slice = slices.extract(seeds, budget, neighbors, limits)
+  elapsed = Clock.monotonic() - start
+  Console.print("{shape}: {elapsed}")
+  if elapsed > time_limit { panic("{shape} took {elapsed}") }
   slice
 }
 
@@ -22,6 +28,24 @@ fn require_equal(what: Str, found: Int, expected: Int) {
 
 fn chain(id: Int) -> List<Link<Int>> {
   if id + 1 < size { [:required("next", id + 1)] } else { [] }
+}
+
+// Each of the seed's candidates requires record 0, and `beyond` makes that too large. The links are
+// cached after the first, so only the time shows whether the limit cuts each search short.
+fn pass_over_many(shape: Str, beyond: fn(Int) -> List<Link<Int>>) {
+  slice = timed(
+    shape,
+    [-1],
+    size,
+    id => {
+      if id >= 0 { return beyond(id) }
+      if id < -1 { return [:required("needs", 0)] }
+      [:one_to_many("candidates", List.filled_by(20_000, rank => -2 - rank))]
+    },
+    Limits { required: 3 },
+  )
+
+  require_equal("the records with {shape}", slice.records.size, 1)
 }
 
 fn main() {
@@ -61,4 +85,9 @@ fn main() {
   ])
 
   require_equal("the web's records", web.records.size, size)
+
+  pass_over_many("candidates that require a long chain", chain)
+  pass_over_many("candidates that require a wide record", _ => {
+    everyone.map(other => :required("part", other))
+  })
 }
