@@ -2,53 +2,83 @@
 
 part of slices
 
-// The order itself isn't proved, so this checks it, and would panic sooner than return a bad one.
 fn plan_loading<Id: Key + Copy + Owned>(records: Records<Id>) -> List<Step<Id>> {
+  proved require is_complete(records)
   claim loads_safely(result, records)
 
-  var steps = List<Step<Id>>(), loaded = Set<Id>(), left_empty = List<Reference<Id>>()
-  for group in groups_in_order(records) {
-    invariant every link in left_empty { loaded.has(link.from) }
+  var steps = load_steps(records)
+  for link in postponed_links(steps, records) {
+    invariant loads_safely(steps, records)
 
-    left_empty.append(add_load_step(edit steps, edit loaded, group, records))
-  }
-
-  if not records.all((id, _) => loaded.has(id)) { panic("the loading order misses a record") }
-  for link in left_empty {
-    invariant are_safe(steps, records) and every id in loaded { is_loaded(id, steps) }
-
-    if loaded.has(link.to) { steps.push(:fill_in(link)) }
+    proof fill_in_is_safe(link, steps, records)
+    steps.push(:fill_in(link))
   }
 
   steps
 }
 
-// Adds the step that loads a group, and returns the links that it leaves empty.
-fn add_load_step<Id: Key + Copy + Owned>(
-  edit steps: List<Step<Id>>,
-  edit loaded: Set<Id>,
-  group: [Id],
-  records: Records<Id>,
-) -> List<Reference<Id>> {
-  proved require are_safe(steps, records) and every id in loaded { is_loaded(id, steps) }
-  claim are_safe(steps, records)
-  claim every id in loaded { is_loaded(id, steps) }
-  claim every id in old loaded { loaded.has(id) }
-  claim every link in result { loaded.has(link.from) }
+// One step for each group.
+fn load_steps<Id: Key + Copy + Owned>(records: Records<Id>) -> List<Step<Id>> {
+  proved require is_complete(records)
+  claim loads_safely(result, records)
+  claim every step in result { leaves_real_links(step, records) }
 
-  loads = group.map(id => Load { id, leave_empty: links_outside(id, records[id].links, loaded) })
-  loaded.extend(group)
-  if not group.all(id => has_required(records[id].links, loaded)) {
-    panic("the loading order puts a record before one that it requires")
+  groups = groups_in_order(records)
+  var steps = List<Step<Id>>(), loaded = Set<Id>()
+  for at, group in groups {
+    invariant are_safe(steps, records)
+    invariant every step in steps { leaves_real_links(step, records) }
+    invariant every id: Id { loaded.has(id) == is_loaded(id, steps) }
+    invariant every id: Id { loaded.has(id) == is_grouped(id, groups[..at]) }
+
+    proof next_group_is_ready(groups, at, loaded, records)
+    step = load_step(group, loaded, proof_only(steps), records)
+    proof one_more_step(steps, step, records)
+    steps.push(step)
+    loaded.extend(group)
   }
 
-  left_empty = loads.flat_map(load => load.leave_empty)
-  steps.push(if is_loop(group, records) { :load_together(loads) } else { :load(loads[0]) })
-  left_empty
+  steps
 }
 
-fn has_required<Id: Key + Copy + Owned>(links: [Link<Id>], present: Set<Id>) -> Bool {
-  links.all(link => if link is :required(_, target) { present.has(target) } else { true })
+fn load_step<Id: Key + Copy + Owned>(
+  group: [Id],
+  loaded: Set<Id>,
+  earlier: ProofOnly<List<Step<Id>>>,
+  records: Records<Id>,
+) -> Step<Id> {
+  proved require is_group(group, records) and is_ready(group, loaded, records)
+  proved require every id: Id { loaded.has(id) == is_loaded(id, earlier) }
+  claim is_safe(result, earlier, records)
+  claim leaves_real_links(result, records)
+  claim every id: Id { is_among(id, loads_of(result)) == group.has(id) }
+
+  loads = group.map(id => Load { id, leave_empty: links_outside(id, records[id].links, loaded) })
+  prove every id: Id { is_among(id, loads) == group.has(id) }
+  prove every load in loads { can_load(load, loads, earlier, records) }
+  if is_loop(group, records) { :load_together(loads) } else { :load(loads[0]) }
+}
+
+// The links that these steps leave empty, apart from those that lead out of the slice.
+fn postponed_links<Id: Key + Copy + Owned>(
+  steps: [Step<Id>],
+  records: Records<Id>,
+) -> List<Reference<Id>> {
+  proved require every step in steps { leaves_real_links(step, records) }
+  claim result == links_left_empty(steps).filter(link => records.has(link.to))
+  claim every link in result { is_real(link, records) and records.has(link.to) }
+
+  steps.flat_map(step => step.empty_links()).filter(link => records.has(link.to))
+}
+
+fn Step.empty_links<Id: Key + Copy + Owned>(self) -> List<Reference<Id>> {
+  claim result == left_empty_by(self)
+
+  match self {
+    :load(load) => load.leave_empty
+    :load_together(loads) => loads.flat_map(load => load.leave_empty)
+    :fill_in(_) => []
+  }
 }
 
 // A record that requires itself is a loop of one.
@@ -63,7 +93,7 @@ fn links_outside<Id: Key + Copy + Owned>(
   links: [Link<Id>],
   present: Set<Id>,
 ) -> List<Reference<Id>> {
-  claim every reference in result { reference.from == id }
+  claim every reference in result { reference.from == id and is_optional(reference, links) }
   claim every link in links {
     if link is :optional(name, target) { present.has(target) or is_listed(result, name, target) }
   }

@@ -11,6 +11,20 @@ pub spec fn is_complete<Id: Key>(records: Map<Id, Record<Id>>) -> Bool {
   }
 }
 
+spec fn requires<Id: Key>(records: Map<Id, Record<Id>>, from: Id, to: Id) -> Bool {
+  records.has(from) and is_required(to, records[from].links)
+}
+
+spec fn is_required<Id: Key>(id: Id, links: [Link<Id>]) -> Bool {
+  any link in links { link is :required(_, target) and target == id }
+}
+
+spec fn has_no_repeats<Id: Key>(ids: [Id]) -> Bool {
+  every late in 0..ids.size {
+    every early in 0..late { ids[early] != ids[late] }
+  }
+}
+
 // Each record holds just the links that the neighbor function gives for it.
 pub spec fn has_true_links<Id: Key, E>(
   records: Map<Id, Record<Id>>,
@@ -19,37 +33,48 @@ pub spec fn has_true_links<Id: Key, E>(
   every id, record in records { neighbors(id) returns links and links == record.links }
 }
 
-// The steps load every record, and none of them refers to a record that isn't there yet.
+// The steps load every record once, and none of them refers to a record that isn't there yet.
 pub spec fn loads_safely<Id: Key + Copy>(steps: [Step<Id>], records: Map<Id, Record<Id>>) -> Bool {
   are_safe(steps, records) and every id, _ in records { is_loaded(id, steps) }
 }
 
 spec fn are_safe<Id: Key + Copy>(steps: [Step<Id>], records: Map<Id, Record<Id>>) -> Bool {
-  last = steps.last() else return true
-  earlier = steps[..steps.size - 1]
-  are_safe(earlier, records) and match last {
-    :load(load) => can_load(load, records, earlier, earlier)
-    :load_together(loads) => every load in loads { can_load(load, records, earlier, steps) }
+  every at, step in steps { is_safe(step, steps[..at], records) }
+}
+
+spec fn is_safe<Id: Key + Copy>(
+  step: Step<Id>,
+  earlier: [Step<Id>],
+  records: Map<Id, Record<Id>>,
+) -> Bool {
+  opaque
+  match step {
+    :load(load) => can_load(load, [], earlier, records)
+    :load_together(loads) => every at, load in loads {
+      can_load(load, loads, earlier, records) and not is_among(load.id, loads[..at])
+    }
     :fill_in(link) => is_loaded(link.from, earlier) and is_loaded(link.to, earlier)
   }
 }
 
-// What the record requires is loaded by `so_far`. Its optional links lead to what `earlier` loaded,
-// or else are left empty.
+// It's a record of the slice that isn't loaded yet. What it requires was loaded `earlier`, or is
+// `beside` it in its step. Its optional links lead to what was loaded earlier, or are left empty.
 spec fn can_load<Id: Key + Copy>(
   load: Load<Id>,
-  records: Map<Id, Record<Id>>,
+  beside: [Load<Id>],
   earlier: [Step<Id>],
-  so_far: [Step<Id>],
+  records: Map<Id, Record<Id>>,
 ) -> Bool {
-  records.has(load.id) and every link in records[load.id].links {
-    match link {
-      :required(_, target) => is_loaded(target, so_far)
-      :optional(name, target) =>
-        is_loaded(target, earlier) or is_listed(load.leave_empty, name, target)
-      :one_to_many(_, _) => true
+  records.has(load.id)
+    and not is_loaded(load.id, earlier)
+    and every link in records[load.id].links {
+      match link {
+        :required(_, target) => is_loaded(target, earlier) or is_among(target, beside)
+        :optional(name, target) =>
+          is_loaded(target, earlier) or is_listed(load.leave_empty, name, target)
+        :one_to_many(_, _) => true
+      }
     }
-  }
 }
 
 spec fn is_listed<Id: Key>(references: [Reference<Id>], name: Str, target: Id) -> Bool {
@@ -57,10 +82,42 @@ spec fn is_listed<Id: Key>(references: [Reference<Id>], name: Str, target: Id) -
 }
 
 spec fn is_loaded<Id: Key + Copy>(id: Id, steps: [Step<Id>]) -> Bool {
-  last = steps.last() else return false
-  is_loaded(id, steps[..steps.size - 1]) or match last {
-    :load(load) => load.id == id
-    :load_together(loads) => any load in loads { load.id == id }
-    :fill_in(_) => false
+  any step in steps { is_among(id, loads_of(step)) }
+}
+
+spec fn is_among<Id: Key>(id: Id, loads: [Load<Id>]) -> Bool {
+  any load in loads { load.id == id }
+}
+
+spec fn loads_of<Id: Copy>(step: Step<Id>) -> [Load<Id>] {
+  match step {
+    :load(load) => [load]
+    :load_together(loads) => loads
+    :fill_in(_) => []
   }
+}
+
+// A record only leaves empty links that it really has.
+spec fn leaves_real_links<Id: Key + Copy>(step: Step<Id>, records: Map<Id, Record<Id>>) -> Bool {
+  every load in loads_of(step) {
+    every link in load.leave_empty { link.from == load.id and is_real(link, records) }
+  }
+}
+
+spec fn is_real<Id: Key>(link: Reference<Id>, records: Map<Id, Record<Id>>) -> Bool {
+  records.has(link.from) and is_optional(link, records[link.from].links)
+}
+
+spec fn is_optional<Id: Key>(reference: Reference<Id>, links: [Link<Id>]) -> Bool {
+  any link in links {
+    link is :optional(name, target) and name == reference.name and target == reference.to
+  }
+}
+
+spec fn links_left_empty<Id: Copy>(steps: [Step<Id>]) -> [Reference<Id>] {
+  steps.flat_map(step => left_empty_by(step))
+}
+
+spec fn left_empty_by<Id: Copy>(step: Step<Id>) -> [Reference<Id>] {
+  loads_of(step).flat_map(load => load.leave_empty)
 }

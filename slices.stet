@@ -6,8 +6,9 @@
 pub module
 
 import graph
+import ./components
 
-part choosing, loading, ordering, rules
+part choosing, loading, ordering, rules, proofs/loading, proofs/ordering
 
 // A link from one record to others. Its name, such as a column's, is only handed back to you.
 pub type Link<Id> =

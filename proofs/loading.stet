@@ -1,0 +1,51 @@
+// Why groups in a good order make safe steps.
+
+part of slices
+
+// None of the group is loaded, and all else that it requires is.
+spec fn is_ready<Id: Key + Copy>(group: [Id], loaded: Set<Id>, records: Records<Id>) -> Bool {
+  every id in group {
+    records.has(id) and not loaded.has(id) and every link in records[id].links {
+      if link is :required(_, target) { loaded.has(target) or group.has(target) }
+    }
+  }
+}
+
+proof fn next_group_is_ready<Id: Key + Copy>(
+  groups: [List<Id>],
+  at: Int,
+  loaded: Set<Id>,
+  records: Records<Id>,
+) {
+  require 0 <= at < groups.size, is_good_order(groups, records), is_complete(records)
+  require every id: Id { loaded.has(id) == is_grouped(id, groups[..at]) }
+  claim is_ready(groups[at], loaded, records)
+
+  prove every id in groups[at] {
+    every target: Id {
+      if requires(records, id, target) { loaded.has(target) or groups[at].has(target) }
+    }
+  } by {
+    prove records.has(target)
+    prove is_grouped(target, groups)
+  }
+}
+
+proof fn one_more_step<Id: Key + Copy>(steps: [Step<Id>], step: Step<Id>, records: Records<Id>) {
+  require are_safe(steps, records), is_safe(step, steps, records)
+  claim are_safe(steps + [step], records)
+  claim every id: Id {
+    is_loaded(id, steps + [step]) == (is_loaded(id, steps) or is_among(id, loads_of(step)))
+  }
+}
+
+proof fn fill_in_is_safe<Id: Key + Copy>(
+  link: Reference<Id>,
+  steps: [Step<Id>],
+  records: Records<Id>,
+) {
+  require loads_safely(steps, records), records.has(link.from), records.has(link.to)
+  claim loads_safely(steps + [Step<Id>.fill_in(link)], records)
+
+  one_more_step(steps, :fill_in(link), records)
+}

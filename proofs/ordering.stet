@@ -1,0 +1,46 @@
+// What's proved of numbered nodes holds of the records at those positions.
+
+part of slices
+
+spec fn are_ids_at<Id: Key + Copy>(ids: [Id], nodes: [Size], records: Records<Id>) -> Bool {
+  ids.size == nodes.size
+    and every at, node in nodes { node < records.size and ids[at] == records.key_at(node) }
+}
+
+spec fn are_required_edges<Id: Key + Copy>(edges: components.Edges, records: Records<Id>) -> Bool {
+  edges.size == records.size and every from in 0..records.size {
+    every to in 0..records.size {
+      components.has_edge(edges, from, to)
+        == requires(records, records.key_at(from), records.key_at(to))
+    }
+  }
+}
+
+proof fn order_carries_over<Id: Key + Copy>(
+  numbered: [List<Size>],
+  groups: [List<Id>],
+  edges: components.Edges,
+  records: Records<Id>,
+) {
+  require are_required_edges(edges, records), groups.size == numbered.size
+  require every at, nodes in numbered { are_ids_at(groups[at], nodes, records) }
+  require every node in 0..edges.size { components.is_grouped(node, numbered) }
+  require every nodes in numbered { components.is_component(nodes, edges) }
+  require components.are_in_order(numbered, edges)
+  claim is_good_order(groups, records)
+
+  prove every node in 0..records.size { is_grouped(records.key_at(node), groups) } by {
+    prove components.is_grouped(node, numbered)
+  }
+
+  prove every at in 0..groups.size { is_group(groups[at], records) } by {
+    prove are_ids_at(groups[at], numbered[at], records)
+  }
+
+  prove every late in 0..groups.size {
+    every early in 0..late { can_precede(groups[early], groups[late], records) }
+  } by {
+    prove are_ids_at(groups[early], numbered[early], records)
+    prove are_ids_at(groups[late], numbered[late], records)
+  }
+}
