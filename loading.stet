@@ -5,15 +5,21 @@ part of slices
 fn plan_loading<Id: Key + Copy + Owned>(records: Records<Id>) -> List<Step<Id>> {
   proved require is_complete(records)
   claim loads_safely(result, records)
+  claim fills_in_postponed(result, records) and restores_links(result, records)
 
   var steps = load_steps(records)
-  for link in postponed_links(steps, records) {
+  spec left_empty = links_left_empty(steps)
+  postponed = postponed_links(steps, records)
+  for at, link in postponed {
     invariant loads_safely(steps, records)
+    invariant every step in steps { leaves_real_links(step, records) }
+    invariant links_left_empty(steps) == left_empty and links_filled_in(steps) == postponed[..at]
 
     proof fill_in_is_safe(link, steps, records)
     steps.push(:fill_in(link))
   }
 
+  proof filling_in_restores_links(steps, records)
   steps
 }
 
@@ -22,11 +28,12 @@ fn load_steps<Id: Key + Copy + Owned>(records: Records<Id>) -> List<Step<Id>> {
   proved require is_complete(records)
   claim loads_safely(result, records)
   claim every step in result { leaves_real_links(step, records) }
+  claim links_filled_in(result).is_empty()
 
   groups = groups_in_order(records)
   var steps = List<Step<Id>>(), loaded = Set<Id>()
   for at, group in groups {
-    invariant are_safe(steps, records)
+    invariant are_safe(steps, records) and links_filled_in(steps).is_empty()
     invariant every step in steps { leaves_real_links(step, records) }
     invariant every id: Id { loaded.has(id) == is_loaded(id, steps) }
     invariant every id: Id { loaded.has(id) == is_grouped(id, groups[..at]) }
@@ -50,7 +57,7 @@ fn load_step<Id: Key + Copy + Owned>(
   proved require is_group(group, records) and is_ready(group, loaded, records)
   proved require every id: Id { loaded.has(id) == is_loaded(id, earlier) }
   claim is_safe(result, earlier, records)
-  claim leaves_real_links(result, records)
+  claim result is not :fill_in(_) and leaves_real_links(result, records)
   claim every id: Id { is_among(id, loads_of(result)) == group.has(id) }
 
   loads = group.map(id => Load { id, leave_empty: links_outside(id, records[id].links, loaded) })
@@ -93,7 +100,10 @@ fn links_outside<Id: Key + Copy + Owned>(
   links: [Link<Id>],
   present: Set<Id>,
 ) -> List<Reference<Id>> {
-  claim every reference in result { reference.from == id and is_optional(reference, links) }
+  claim every reference in result {
+    reference.from == id and is_optional(reference, links) and not present.has(reference.to)
+  }
+
   claim every link in links {
     if link is :optional(name, target) { present.has(target) or is_listed(result, name, target) }
   }
@@ -109,8 +119,20 @@ fn links_outside<Id: Key + Copy + Owned>(
 }
 
 fn dropped_links_of<Id: Key + Copy + Owned>(records: Records<Id>) -> List<Reference<Id>> {
+  claim are_links_out(result, records)
+
   var dropped = List<Reference<Id>>()
   present = Set.of(records.keys())
-  for id, record in records { dropped.append(links_outside(id, record.links, present)) }
+  for id, record in records {
+    invariant every link in dropped { is_real(link, records) and not records.has(link.to) }
+    invariant every link: Reference<Id> {
+      if is_real(link, records) and not records.has(link.to) {
+        _rest.has(link.from) or dropped.has(link)
+      }
+    }
+
+    dropped.append(links_outside(id, record.links, present))
+  }
+
   dropped
 }

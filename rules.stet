@@ -58,7 +58,7 @@ spec fn is_safe<Id: Key + Copy>(
 }
 
 // It's a record of the slice that isn't loaded yet. What it requires was loaded `earlier`, or is
-// `beside` it in its step. Its optional links lead to what was loaded earlier, or are left empty.
+// `beside` it in its step. An optional link is left empty just if its target isn't loaded yet.
 spec fn can_load<Id: Key + Copy>(
   load: Load<Id>,
   beside: [Load<Id>],
@@ -67,6 +67,7 @@ spec fn can_load<Id: Key + Copy>(
 ) -> Bool {
   records.has(load.id)
     and not is_loaded(load.id, earlier)
+    and (every link in load.leave_empty { not is_loaded(link.to, earlier) })
     and every link in records[load.id].links {
       match link {
         :required(_, target) => is_loaded(target, earlier) or is_among(target, beside)
@@ -95,6 +96,45 @@ spec fn loads_of<Id: Copy>(step: Step<Id>) -> [Load<Id>] {
     :load_together(loads) => loads
     :fill_in(_) => []
   }
+}
+
+// The steps fill in just the links that they left empty and that stay within the slice, once each.
+pub spec fn fills_in_postponed<Id: Key + Copy>(
+  steps: [Step<Id>],
+  records: Map<Id, Record<Id>>,
+) -> Bool {
+  (every step in steps { leaves_real_links(step, records) })
+    and links_filled_in(steps) == links_left_empty(steps).filter(link => records.has(link.to))
+}
+
+// When loading ends, no link has been made up, and none between two of the records is still empty.
+pub spec fn restores_links<Id: Key + Copy>(
+  steps: [Step<Id>],
+  records: Map<Id, Record<Id>>,
+) -> Bool {
+  every step in steps {
+    (if step is :fill_in(link) { is_real(link, records) } else { true })
+      and every load in loads_of(step) {
+        every link in load.leave_empty {
+          if records.has(link.to) { is_filled_in(link, steps) }
+        }
+      }
+  }
+}
+
+// These are just the optional links that lead out of the slice.
+pub spec fn are_links_out<Id: Key>(links: [Reference<Id>], records: Map<Id, Record<Id>>) -> Bool {
+  every link: Reference<Id> {
+    links.has(link) == (is_real(link, records) and not records.has(link.to))
+  }
+}
+
+spec fn is_filled_in<Id: Key>(link: Reference<Id>, steps: [Step<Id>]) -> Bool {
+  any step in steps { step is :fill_in(filled) and filled == link }
+}
+
+spec fn links_filled_in<Id: Copy>(steps: [Step<Id>]) -> [Reference<Id>] {
+  steps.flat_map(step => if step is :fill_in(link) { [link] } else { [] })
 }
 
 // A record only leaves empty links that it really has.

@@ -49,3 +49,22 @@ proof fn fill_in_is_safe<Id: Key + Copy>(
 
   one_more_step(steps, :fill_in(link), records)
 }
+
+proof fn filling_in_restores_links<Id: Key + Copy>(steps: [Step<Id>], records: Records<Id>) {
+  require fills_in_postponed(steps, records)
+  claim restores_links(steps, records)
+
+  prove every link in links_left_empty(steps) { is_real(link, records) }
+  prove every link in links_filled_in(steps) { is_filled_in(link, steps) }
+  prove every step in steps {
+    if step is :fill_in(link) { links_filled_in(steps).has(link) }
+  }
+
+  prove every step in steps {
+    every load in loads_of(step) {
+      every link in load.leave_empty { links_left_empty(steps).has(link) }
+    }
+  } by {
+    prove left_empty_by(step).has(link)
+  }
+}
