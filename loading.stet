@@ -4,7 +4,7 @@ part of slices
 
 fn plan_loading<Id: Key + Copy + Owned>(records: Records<Id>) -> List<Step<Id>> {
   proved require is_complete(records)
-  claim loads_safely(result, records)
+  claim loads_safely(result, records) and joins_only_loops(result, records)
   claim fills_in_postponed(result, records) and restores_links(result, records)
 
   var steps = load_steps(records)
@@ -12,6 +12,7 @@ fn plan_loading<Id: Key + Copy + Owned>(records: Records<Id>) -> List<Step<Id>> 
   postponed = postponed_links(steps, records)
   for at, link in postponed {
     invariant loads_safely(steps, records)
+    invariant joins_only_loops(steps, records)
     invariant every step in steps { leaves_real_links(step, records) }
     invariant links_left_empty(steps) == left_empty and links_filled_in(steps) == postponed[..at]
 
@@ -26,7 +27,7 @@ fn plan_loading<Id: Key + Copy + Owned>(records: Records<Id>) -> List<Step<Id>> 
 // One step for each group.
 fn load_steps<Id: Key + Copy + Owned>(records: Records<Id>) -> List<Step<Id>> {
   proved require is_complete(records)
-  claim loads_safely(result, records)
+  claim loads_safely(result, records) and joins_only_loops(result, records)
   claim every step in result { leaves_real_links(step, records) }
   claim links_filled_in(result).is_empty()
 
@@ -34,6 +35,7 @@ fn load_steps<Id: Key + Copy + Owned>(records: Records<Id>) -> List<Step<Id>> {
   var steps = List<Step<Id>>(), loaded = Set<Id>()
   for at, group in groups {
     invariant are_safe(steps, records) and links_filled_in(steps).is_empty()
+    invariant joins_only_loops(steps, records)
     invariant every step in steps { leaves_real_links(step, records) }
     invariant every id: Id { loaded.has(id) == is_loaded(id, steps) }
     invariant every id: Id { loaded.has(id) == is_grouped(id, groups[..at]) }
@@ -57,6 +59,7 @@ fn load_step<Id: Key + Copy + Owned>(
   proved require is_group(group, records) and is_ready(group, loaded, records)
   proved require every id: Id { loaded.has(id) == is_loaded(id, earlier) }
   claim is_safe(result, earlier, records)
+  claim if result is :load_together(together) { is_true_loop(together, records) }
   claim result is not :fill_in(_) and leaves_real_links(result, records)
   claim every id: Id { is_among(id, loads_of(result)) == group.has(id) }
 

@@ -88,7 +88,9 @@ spec fn is_grouped<Id: Key + Copy>(id: Id, groups: [List<Id>]) -> Bool {
 }
 
 spec fn is_group<Id: Key + Copy>(group: [Id], records: Records<Id>) -> Bool {
-  group.size > 0 and has_no_repeats(group) and every id in group { records.has(id) }
+  group.size > 0 and has_no_repeats(group) and every id in group {
+    records.has(id) and every other in group { depends_on(records, id, other) }
+  }
 }
 
 spec fn can_precede<Id: Key + Copy>(early: [Id], late: [Id], records: Records<Id>) -> Bool {

@@ -98,6 +98,43 @@ spec fn loads_of<Id: Copy>(step: Step<Id>) -> [Load<Id>] {
   }
 }
 
+// Records load together only if each requires all the others, directly or not. One that's alone in
+// such a step requires itself.
+pub spec fn joins_only_loops<Id: Key + Copy>(
+  steps: [Step<Id>],
+  records: Map<Id, Record<Id>>,
+) -> Bool {
+  every step in steps {
+    if step is :load_together(loads) { is_true_loop(loads, records) }
+  }
+}
+
+spec fn is_true_loop<Id: Key + Copy>(loads: [Load<Id>], records: Map<Id, Record<Id>>) -> Bool {
+  if loads.size == 1 { return requires(records, loads[0].id, loads[0].id) }
+  loads.size > 1 and every a in loads {
+    every b in loads { depends_on(records, a.id, b.id) }
+  }
+}
+
+// A chain of required links leads from one record to the other.
+spec fn depends_on<Id: Key + Copy>(records: Map<Id, Record<Id>>, from: Id, to: Id) -> Bool {
+  opaque
+  any chain: Chain<Id> { is_chain(chain, records, from, to) }
+}
+
+spec data Chain<Id> { ids: List<Id> }
+
+spec fn is_chain<Id: Key + Copy>(
+  chain: Chain<Id>,
+  records: Map<Id, Record<Id>>,
+  from: Id,
+  to: Id,
+) -> Bool {
+  chain.ids.first() == from
+    and chain.ids.last() == to
+    and every at in 1..chain.ids.size { requires(records, chain.ids[at - 1], chain.ids[at]) }
+}
+
 // The steps fill in just the links that they left empty and that stay within the slice, once each.
 pub spec fn fills_in_postponed<Id: Key + Copy>(
   steps: [Step<Id>],

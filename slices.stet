@@ -120,6 +120,7 @@ pub fn extract<Id: Key + Copy + Owned, E>(
 ) -> Slice<Id> fails E {
   claim if succeeds { has_true_links(result.records, neighbors) }
   claim if succeeds { loads_safely(result.loading_order, result.records) }
+  claim if succeeds { joins_only_loops(result.loading_order, result.records) }
   claim if succeeds { fills_in_postponed(result.loading_order, result.records) }
   claim if succeeds { restores_links(result.loading_order, result.records) }
   claim if succeeds { are_links_out(result.dropped_links, result.records) }

@@ -34,7 +34,7 @@ proof fn order_carries_over<Id: Key + Copy>(
   }
 
   prove every at in 0..groups.size { is_group(groups[at], records) } by {
-    prove are_ids_at(groups[at], numbered[at], records)
+    component_is_group(numbered[at], groups[at], edges, records)
   }
 
   prove every late in 0..groups.size {
@@ -42,5 +42,47 @@ proof fn order_carries_over<Id: Key + Copy>(
   } by {
     prove are_ids_at(groups[early], numbered[early], records)
     prove are_ids_at(groups[late], numbered[late], records)
+  }
+}
+
+proof fn component_is_group<Id: Key + Copy>(
+  nodes: [Size],
+  group: [Id],
+  edges: components.Edges,
+  records: Records<Id>,
+) {
+  require are_required_edges(edges, records), are_ids_at(group, nodes, records)
+  require components.is_component(nodes, edges)
+  claim is_group(group, records)
+
+  prove every a in 0..group.size {
+    every b in 0..group.size { depends_on(records, group[a], group[b]) }
+  } by {
+    walk_is_chain(nodes[a], nodes[b], edges, records)
+  }
+}
+
+proof fn walk_is_chain<Id: Key + Copy>(
+  from: Size,
+  to: Size,
+  edges: components.Edges,
+  records: Records<Id>,
+) {
+  require are_required_edges(edges, records), from < records.size, to < records.size
+  require components.leads_to(edges, from, to)
+  claim depends_on(records, records.key_at(from), records.key_at(to))
+
+  first = records.key_at(from)
+  last = records.key_at(to)
+  prove every walk: components.Walk {
+    if components.is_walk(walk, edges, from, to) { depends_on(records, first, last) }
+  } by {
+    prove every at, node in walk.nodes { 0 <= node < records.size } by {
+      if at + 1 < walk.nodes.size { prove components.has_edge(edges, node, walk.nodes[at + 1]) }
+    }
+
+    keys = records.keys()
+    ids = walk.nodes.map(node => copy keys[if 0 <= node < keys.size { node } else { from }])
+    prove is_chain(Chain<Id> { ids }, records, first, last)
   }
 }
