@@ -154,39 +154,78 @@ fn find_bundle<Id: Key + Copy + Owned, E>(
   edit cache: LinkCache<Id>,
   neighbors: fn(Id) -> List<Link<Id>> fails E,
 ) -> Map<Id, Reason<Id>>? fails E {
+  proved require not records.has(candidate)
   claim if succeeds and result is some(found) {
     found.has(candidate) and found.size <= room and is_whole(found, records, cache)
   }
 
   claim if succeeds and is_true_cache(old cache, neighbors) { is_true_cache(cache, neighbors) }
+  claim keeps_entries(old cache, cache)
+
+  // It takes nothing needless, and only gives up on a candidate that can't fit.
+  claim if succeeds and result is some(found) { are_needed(found, [candidate], cache) }
+  claim if succeeds and result is none { cannot_fit(candidate, records, room, cache) }
 
   // The map is also the search's queue, since it keeps its entries in order.
   var bundle = Map<Id, Reason<Id>>(), done: Size = 0
   bundle[candidate] = reason
-  while done < bundle.size {
+  while done < bundle.size <= room {
     invariant bundle.has(candidate) and done <= bundle.size
-    invariant done < bundle.size or bundle.size <= room
-    invariant every i in 0..done { is_covered(bundle.key_at(i), bundle, records, cache) }
+    invariant keeps_entries(old cache, cache) and are_needed(bundle, [candidate], cache)
+    invariant every other, _ in bundle { not records.has(other) }
+    invariant bundle.size > room
+      or every i in 0..done { is_covered(bundle.key_at(i), bundle, records, cache) }
 
-    if bundle.size > room { return none }
     id = copy bundle.key_at(done)
-    if not cache.has(id) { cache[id] = neighbors(id) }
-    spec before = bundle
-    for at, link in cache[id] {
-      invariant every i in 0..before.size { bundle.key_at(i) == before.key_at(i) }
-      invariant every other, _ in before { bundle.has(other) }
-      invariant are_met(cache[id][..at], bundle, records)
-
-      if link is :required(name, target) and not records.has(target) and not bundle.has(target) {
-        if bundle.size >= room { return none }
-        bundle[target] = :required(id, name)
-      }
-    }
-
+    spec cache_before = cache
+    spec bundle_before = bundle
+    read_links(id, edit cache, neighbors)
+    add_required(edit bundle, id, cache[id], records, room)
+    proof stay_needed(bundle_before, [candidate], cache_before, cache)
+    proof requirements_are_needed(bundle_before, bundle, id, [candidate], cache)
+    proof one_more_is_covered(bundle_before, bundle, done, records, cache_before, cache)
     done += 1
   }
 
-  bundle
+  proof large_bundle_cannot_fit(bundle, candidate, records, room, cache)
+  if bundle.size <= room { bundle } else { none }
+}
+
+// This is the only call of the neighbor function.
+fn read_links<Id: Key + Copy + Owned, E>(
+  id: Id,
+  edit cache: LinkCache<Id>,
+  neighbors: fn(Id) -> List<Link<Id>> fails E,
+) fails E {
+  claim keeps_entries(old cache, cache)
+  claim if succeeds { cache.has(id) }
+  claim if succeeds and is_true_cache(old cache, neighbors) { is_true_cache(cache, neighbors) }
+
+  if not cache.has(id) { cache[id] = neighbors(id) }
+}
+
+// Adds the new records that one record requires, but stops once the bundle has outgrown its room.
+fn add_required<Id: Key + Copy + Owned>(
+  edit bundle: Map<Id, Reason<Id>>,
+  id: Id,
+  links: [Link<Id>],
+  records: Records<Id>,
+  room: Int,
+) {
+  claim keeps_keys(old bundle, bundle)
+  claim bundle.size > room or are_met(links, bundle, records)
+  claim every other, _ in bundle {
+    (old bundle).has(other) or (is_required(other, links) and not records.has(other))
+  }
+
+  for at, link in links {
+    invariant keeps_keys(old bundle, bundle) and are_met(links[..at], bundle, records)
+
+    if link is :required(name, target) and not records.has(target) and not bundle.has(target) {
+      bundle[target] = :required(id, name)
+      if bundle.size > room { return }
+    }
+  }
 }
 
 fn admit<Id: Key + Copy + Owned>(
@@ -211,49 +250,4 @@ fn admit<Id: Key + Copy + Owned>(
 
     records[id] = Record { reason, distance, links: cache[id] }
   }
-}
-
-// All that a bundle's records require is in the bundle or in `records`.
-spec fn is_whole<Id: Key>(
-  bundle: Map<Id, Reason<Id>>,
-  records: Records<Id>,
-  cache: LinkCache<Id>,
-) -> Bool {
-  every id, _ in bundle { is_covered(id, bundle, records, cache) }
-}
-
-// A record's links have been read, and all that it requires is in the bundle or in `records`.
-spec fn is_covered<Id: Key>(
-  id: Id,
-  bundle: Map<Id, Reason<Id>>,
-  records: Records<Id>,
-  cache: LinkCache<Id>,
-) -> Bool {
-  cache.has(id) and are_met(cache[id], bundle, records)
-}
-
-spec fn are_met<Id: Key>(
-  links: [Link<Id>],
-  bundle: Map<Id, Reason<Id>>,
-  records: Records<Id>,
-) -> Bool {
-  every link in links {
-    if link is :required(_, target) { records.has(target) or bundle.has(target) }
-  }
-}
-
-spec fn is_true_cache<Id: Key, E>(
-  cache: LinkCache<Id>,
-  neighbors: fn(Id) -> List<Link<Id>> fails E,
-) -> Bool {
-  every id, cached in cache { neighbors(id) returns links and links == cached }
-}
-
-// Every link that's been kept is as the neighbor function gave it.
-spec fn is_faithful<Id: Key, E>(
-  records: Records<Id>,
-  cache: LinkCache<Id>,
-  neighbors: fn(Id) -> List<Link<Id>> fails E,
-) -> Bool {
-  has_true_links(records, neighbors) and is_true_cache(cache, neighbors)
 }

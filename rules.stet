@@ -198,3 +198,27 @@ spec fn links_left_empty<Id: Copy>(steps: [Step<Id>]) -> [Reference<Id>] {
 spec fn left_empty_by<Id: Copy>(step: Step<Id>) -> [Reference<Id>] {
   loads_of(step).flat_map(load => load.leave_empty)
 }
+
+// Any set of records that has the starts, and lacks nothing that it requires, has this one.
+spec fn is_needed<Id: Key>(id: Id, starts: [Id], known: LinkCache<Id>) -> Bool {
+  opaque
+  every ids: List<Id> {
+    if has_all(ids, starts) and is_closed(ids, known) { ids.has(id) }
+  }
+}
+
+// All that these records are known to require is among them.
+spec fn is_closed<Id: Key>(ids: [Id], known: LinkCache<Id>) -> Bool {
+  opaque
+  every id in ids {
+    if known.has(id) {
+      every link in known[id] {
+        if link is :required(_, target) { ids.has(target) }
+      }
+    }
+  }
+}
+
+spec fn has_all<Id: Key>(ids: [Id], wanted: [Id]) -> Bool {
+  every id in wanted { ids.has(id) }
+}

@@ -8,7 +8,7 @@ pub module
 import graph
 import ./components
 
-part choosing, loading, ordering, rules, proofs/loading, proofs/ordering
+part choosing, loading, ordering, rules, proofs/choosing, proofs/loading, proofs/ordering
 
 // A link from one record to others. Its name, such as a column's, is only handed back to you.
 pub type Link<Id> =

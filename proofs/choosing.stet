@@ -1,0 +1,157 @@
+// What holds of a bundle while it's gathered, and why.
+
+part of slices
+
+// All that a bundle's records require is in the bundle or in `records`.
+spec fn is_whole<Id: Key>(
+  bundle: Map<Id, Reason<Id>>,
+  records: Records<Id>,
+  cache: LinkCache<Id>,
+) -> Bool {
+  every id, _ in bundle { is_covered(id, bundle, records, cache) }
+}
+
+// A record's links have been read, and all that it requires is in the bundle or in `records`.
+spec fn is_covered<Id: Key>(
+  id: Id,
+  bundle: Map<Id, Reason<Id>>,
+  records: Records<Id>,
+  cache: LinkCache<Id>,
+) -> Bool {
+  cache.has(id) and are_met(cache[id], bundle, records)
+}
+
+spec fn are_met<Id: Key>(
+  links: [Link<Id>],
+  bundle: Map<Id, Reason<Id>>,
+  records: Records<Id>,
+) -> Bool {
+  every link in links {
+    if link is :required(_, target) { records.has(target) or bundle.has(target) }
+  }
+}
+
+spec fn is_true_cache<Id: Key, E>(
+  cache: LinkCache<Id>,
+  neighbors: fn(Id) -> List<Link<Id>> fails E,
+) -> Bool {
+  every id, cached in cache { neighbors(id) returns links and links == cached }
+}
+
+// Every link that's been kept is as the neighbor function gave it.
+spec fn is_faithful<Id: Key, E>(
+  records: Records<Id>,
+  cache: LinkCache<Id>,
+  neighbors: fn(Id) -> List<Link<Id>> fails E,
+) -> Bool {
+  has_true_links(records, neighbors) and is_true_cache(cache, neighbors)
+}
+
+spec fn keeps_entries<Id: Key>(before: LinkCache<Id>, after: LinkCache<Id>) -> Bool {
+  every id, links in before { after.has(id) and after[id] == links }
+}
+
+spec fn keeps_keys<Id: Key>(before: Map<Id, Reason<Id>>, after: Map<Id, Reason<Id>>) -> Bool {
+  before.size <= after.size
+    and (every id, _ in before { after.has(id) })
+    and every at in 0..before.size { after.key_at(at) == before.key_at(at) }
+}
+
+spec fn are_needed<Id: Key, V>(found: Map<Id, V>, starts: [Id], cache: LinkCache<Id>) -> Bool {
+  every id, _ in found { is_needed(id, starts, cache) }
+}
+
+// Any complete set of records that has the candidate has more new ones than there's room for.
+spec fn cannot_fit<Id: Key>(
+  candidate: Id,
+  records: Records<Id>,
+  room: Int,
+  cache: LinkCache<Id>,
+) -> Bool {
+  opaque
+  every ids: List<Id> {
+    if ids.has(candidate) and is_closed(ids, cache) { ids.count(id => not records.has(id)) > room }
+  }
+}
+
+proof fn was_closed<Id: Key>(ids: [Id], before: LinkCache<Id>, after: LinkCache<Id>) {
+  require keeps_entries(before, after)
+  claim if is_closed(ids, after) { is_closed(ids, before) }
+}
+
+proof fn stay_needed<Id: Key, V>(
+  found: Map<Id, V>,
+  starts: [Id],
+  before: LinkCache<Id>,
+  after: LinkCache<Id>,
+) {
+  require keeps_entries(before, after), are_needed(found, starts, before)
+  claim are_needed(found, starts, after)
+
+  prove every id, _ in found { is_needed(id, starts, after) } by {
+    stays_needed(id, starts, before, after)
+  }
+}
+
+proof fn stays_needed<Id: Key>(id: Id, starts: [Id], before: LinkCache<Id>, after: LinkCache<Id>) {
+  require keeps_entries(before, after), is_needed(id, starts, before)
+  claim is_needed(id, starts, after)
+
+  prove every ids: List<Id> {
+    if is_closed(ids, after) { is_closed(ids, before) }
+  } by {
+    was_closed(ids, before, after)
+  }
+}
+
+proof fn requirements_are_needed<Id: Key>(
+  before: Map<Id, Reason<Id>>,
+  after: Map<Id, Reason<Id>>,
+  id: Id,
+  starts: [Id],
+  cache: LinkCache<Id>,
+) {
+  require before.has(id), cache.has(id), are_needed(before, starts, cache)
+  require every other, _ in after { before.has(other) or is_required(other, cache[id]) }
+  claim are_needed(after, starts, cache)
+
+  prove is_needed(id, starts, cache)
+  prove every other: Id {
+    if is_required(other, cache[id]) { is_needed(other, starts, cache) }
+  }
+}
+
+proof fn one_more_is_covered<Id: Key>(
+  before: Map<Id, Reason<Id>>,
+  after: Map<Id, Reason<Id>>,
+  done: Size,
+  records: Records<Id>,
+  cache_before: LinkCache<Id>,
+  cache: LinkCache<Id>,
+) {
+  require keeps_keys(before, after), keeps_entries(cache_before, cache), done < before.size
+  require every at in 0..done { is_covered(before.key_at(at), before, records, cache_before) }
+  claim if is_covered(before.key_at(done), after, records, cache) {
+    every at in 0..done + 1 { is_covered(after.key_at(at), after, records, cache) }
+  }
+}
+
+proof fn large_bundle_cannot_fit<Id: Key + Copy>(
+  bundle: Map<Id, Reason<Id>>,
+  candidate: Id,
+  records: Records<Id>,
+  room: Int,
+  cache: LinkCache<Id>,
+) {
+  require are_needed(bundle, [candidate], cache), every id, _ in bundle { not records.has(id) }
+  claim if bundle.size > room { cannot_fit(candidate, records, room, cache) }
+
+  prove every ids: List<Id> {
+    if ids.has(candidate) and is_closed(ids, cache) {
+      ids.count(id => not records.has(id)) >= bundle.size
+    }
+  } by {
+    prove every id, _ in bundle { ids.has(id) }
+    pigeonhole(bundle.keys(), id => id, ids.filter(id => not records.has(id)))
+  }
+}
