@@ -16,8 +16,9 @@ fn admit_seeds<Id: Key + Copy + Owned, E>(
   edit cache: LinkCache<Id>,
   neighbors: fn(Id) -> List<Link<Id>> fails E,
 ) -> Map<Id, Shortfall> fails E {
-  proved require records.size <= budget and is_complete(records)
+  proved require records.is_empty()
   claim if succeeds { records.size <= budget and is_complete(records) }
+  claim if succeeds { are_true_refusals(result, seeds, budget, cache) }
   claim if succeeds {
     every seed in seeds { records.has(seed) or result.has(seed) }
   }
@@ -30,22 +31,65 @@ fn admit_seeds<Id: Key + Copy + Owned, E>(
   for at, seed in seeds {
     invariant records.size <= budget and is_complete(records)
     invariant every earlier in seeds[..at] { records.has(earlier) or refused.has(earlier) }
+    invariant is_cached(records, cache)
+      and are_settled(seeds[..at], records, refused, budget, cache)
 
-    if refused.has(seed) { continue }
-    if edit records.get(seed) is some(record) {
-      record.reason = :seed
-      continue
+    spec records_before = records
+    spec refused_before = refused
+    spec cache_before = cache
+    if not refused.has(seed)
+        and admit_seed(edit records, seed, budget, edit cache, neighbors) is some(shortfall) {
+      refused[seed] = shortfall
     }
 
-    room = budget - records.size
-    if find_bundle(seed, :seed, records, room, edit cache, neighbors) is some(bundle) {
-      admit(edit records, bundle, 0, cache)
+    proof stay_settled(seeds[..at], records_before, refused_before, budget, cache_before, cache)
+    proof if refused.has(seed) {
+      refusal_settles(seeds[..at], seed, records, refused_before, refused, budget, cache)
     } else {
-      refused[seed] = measure_shortfall(seed, records, room, edit cache, neighbors)
+      admission_settles(seeds[..at], seed, records_before, records, refused, budget, cache)
     }
+
+    prove seeds[..at + 1] == seeds[..at] + [seed]
   }
 
   refused
+}
+
+// Admits a seed with all that it requires, or else returns why it doesn't fit.
+fn admit_seed<Id: Key + Copy + Owned, E>(
+  edit records: Records<Id>,
+  seed: Id,
+  budget: Size,
+  edit cache: LinkCache<Id>,
+  neighbors: fn(Id) -> List<Link<Id>> fails E,
+) -> Shortfall? fails E {
+  proved require records.size <= budget and is_complete(records) and is_cached(records, cache)
+  claim if succeeds {
+    records.size <= budget and is_complete(records) and is_cached(records, cache)
+  }
+
+  claim keeps_entries(old cache, cache)
+  claim if succeeds and result is none { adds_just(seed, old records, records, cache) }
+  claim if succeeds and result is some(shortfall) {
+    identical(records, old records)
+      and falls_short(shortfall, seed, records, budget - records.size, cache)
+  }
+
+  claim if succeeds and is_faithful(old records, old cache, neighbors) {
+    is_faithful(records, cache, neighbors)
+  }
+
+  if edit records.get(seed) is some(record) {
+    record.reason = :seed
+    return none
+  }
+
+  room = budget - records.size
+  bundle = find_bundle(seed, :seed, records, room, edit cache, neighbors)
+    else return measure_shortfall(seed, records, room, edit cache, neighbors)
+
+  admit(edit records, bundle, 0, cache)
+  none
 }
 
 // Follows a seed's required links to their end, however far past the budget that is.
@@ -56,12 +100,18 @@ fn measure_shortfall<Id: Key + Copy + Owned, E>(
   edit cache: LinkCache<Id>,
   neighbors: fn(Id) -> List<Link<Id>> fails E,
 ) -> Shortfall fails E {
+  proved require cannot_fit(seed, records, room, cache)
+  claim keeps_entries(old cache, cache)
+  claim if succeeds { falls_short(result, seed, records, room, cache) }
   claim if succeeds and is_true_cache(old cache, neighbors) { is_true_cache(cache, neighbors) }
 
   whole = find_bundle(seed, :seed, Map(), Int.max_value(), edit cache, neighbors)
     else panic("no bundle can outgrow the largest Int")
 
-  Shortfall { size: whole.size, missing: whole.count((id, _) => not records.has(id)), room }
+  needed = whole.keys()
+  proof whole_bundle_is_closure(whole, seed, cache)
+  proof was_closed(needed, old cache, cache)
+  Shortfall { size: needed.size, missing: needed.count(id => not records.has(id)), room }
 }
 
 // Follows the optional and one-to-many links of each record in turn, including those that it
@@ -238,6 +288,7 @@ fn admit<Id: Key + Copy + Owned>(
   claim is_complete(records) and records.size <= old records.size + bundle.size
   claim every id, _ in old records { records.has(id) }
   claim every id, _ in bundle { records.has(id) }
+  claim every id, _ in records { bundle.has(id) or (old records).has(id) }
   claim every id, record in records {
     cache.get(id) == record.links or (old records).get(id)?.links == record.links
   }

@@ -199,6 +199,65 @@ spec fn left_empty_by<Id: Copy>(step: Step<Id>) -> [Reference<Id>] {
   loads_of(step).flat_map(load => load.leave_empty)
 }
 
+// Each of these lists of links is the one that the neighbor function gives.
+pub spec fn is_true_cache<Id: Key, E>(
+  cache: Map<Id, List<Link<Id>>>,
+  neighbors: fn(Id) -> List<Link<Id>> fails E,
+) -> Bool {
+  every id, cached in cache { neighbors(id) returns links and links == cached }
+}
+
+// By the links in `known`, each refused seed's shortfall is exact, and too large for the room that
+// the seeds admitted before it had left.
+pub spec fn are_true_refusals<Id: Key + Copy>(
+  refused: Map<Id, Shortfall>,
+  seeds: [Id],
+  budget: Int,
+  known: Map<Id, List<Link<Id>>>,
+) -> Bool {
+  every seed, shortfall in refused {
+    seeds.find(seed) is some(at)
+      and is_true_shortfall(shortfall, seed, admitted(seeds[..at], refused), budget, known)
+  }
+}
+
+spec fn admitted<Id: Key + Copy>(seeds: [Id], refused: Map<Id, Shortfall>) -> [Id] {
+  seeds.filter(seed => not refused.has(seed))
+}
+
+spec fn is_true_shortfall<Id: Key + Copy>(
+  shortfall: Shortfall,
+  seed: Id,
+  earlier: [Id],
+  budget: Int,
+  known: LinkCache<Id>,
+) -> Bool {
+  opaque
+  any needed: List<Id> {
+    any taken: List<Id> {
+      is_closure(needed, [seed], known)
+        and is_closure(taken, earlier, known)
+        and counts(shortfall, needed, taken, budget)
+    }
+  }
+}
+
+spec fn counts<Id: Key>(shortfall: Shortfall, needed: [Id], taken: [Id], budget: Int) -> Bool {
+  shortfall.size == needed.size
+    and shortfall.missing == needed.count(id => not taken.has(id))
+    and shortfall.room == budget - taken.size
+    and shortfall.missing > shortfall.room
+}
+
+// These are the starts and all that they require, directly or not, once each and with nothing else.
+spec fn is_closure<Id: Key>(ids: [Id], starts: [Id], known: LinkCache<Id>) -> Bool {
+  opaque
+  has_no_repeats(ids)
+    and has_all(ids, starts)
+    and is_closed(ids, known)
+    and every id in ids { known.has(id) and is_needed(id, starts, known) }
+}
+
 // Any set of records that has the starts, and lacks nothing that it requires, has this one.
 spec fn is_needed<Id: Key>(id: Id, starts: [Id], known: LinkCache<Id>) -> Bool {
   opaque

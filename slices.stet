@@ -8,7 +8,8 @@ pub module
 import graph
 import ./components
 
-part choosing, loading, ordering, rules, proofs/choosing, proofs/loading, proofs/ordering
+part choosing, loading, ordering, rules
+part proofs/choosing, proofs/loading, proofs/ordering, proofs/seeds
 
 // A link from one record to others. Its name, such as a column's, is only handed back to you.
 pub type Link<Id> =
@@ -130,6 +131,14 @@ pub fn extract<Id: Key + Copy + Owned, E>(
 
   claim if succeeds {
     every seed in seeds { result.records.has(seed) or result.refused_seeds.has(seed) }
+  }
+
+  // A seed that fits is never refused, and one that doesn't is told just what it needs.
+  claim if succeeds {
+    any known: Map<Id, List<Link<Id>>> {
+      is_true_cache(known, neighbors)
+        and are_true_refusals(result.refused_seeds, seeds, budget, known)
+    }
   }
 
   var records = Map<Id, Record<Id>>(), cache = Map<Id, List<Link<Id>>>()

@@ -31,13 +31,6 @@ spec fn are_met<Id: Key>(
   }
 }
 
-spec fn is_true_cache<Id: Key, E>(
-  cache: LinkCache<Id>,
-  neighbors: fn(Id) -> List<Link<Id>> fails E,
-) -> Bool {
-  every id, cached in cache { neighbors(id) returns links and links == cached }
-}
-
 // Every link that's been kept is as the neighbor function gave it.
 spec fn is_faithful<Id: Key, E>(
   records: Records<Id>,

@@ -1,0 +1,226 @@
+// Why each refused seed's shortfall is exact.
+
+part of slices
+
+// What holds once these seeds have been tried.
+spec fn are_settled<Id: Key + Copy>(
+  seeds: [Id],
+  records: Records<Id>,
+  refused: Map<Id, Shortfall>,
+  budget: Int,
+  cache: LinkCache<Id>,
+) -> Bool {
+  opaque
+  (every seed in seeds { records.has(seed) or refused.has(seed) })
+    and are_needed(records, admitted(seeds, refused), cache)
+    and are_true_refusals(refused, seeds, budget, cache)
+}
+
+spec fn is_cached<Id: Key>(records: Records<Id>, cache: LinkCache<Id>) -> Bool {
+  every id, record in records { cache.has(id) and cache[id] == record.links }
+}
+
+// The seed has come in, with only what it needs.
+spec fn adds_just<Id: Key + Copy>(
+  seed: Id,
+  before: Records<Id>,
+  after: Records<Id>,
+  cache: LinkCache<Id>,
+) -> Bool {
+  after.has(seed)
+    and (every id, _ in before { after.has(id) })
+    and every id, _ in after { before.has(id) or is_needed(id, [seed], cache) }
+}
+
+// The shortfall is exact, for a slice that has these records.
+spec fn falls_short<Id: Key + Copy>(
+  shortfall: Shortfall,
+  seed: Id,
+  records: Records<Id>,
+  room: Int,
+  cache: LinkCache<Id>,
+) -> Bool {
+  shortfall.room == room and shortfall.missing > room and any needed: List<Id> {
+    is_closure(needed, [seed], cache)
+      and shortfall.size == needed.size
+      and shortfall.missing == needed.count(id => not records.has(id))
+  }
+}
+
+proof fn whole_bundle_is_closure<Id: Key + Copy>(
+  bundle: Map<Id, Reason<Id>>,
+  seed: Id,
+  cache: LinkCache<Id>,
+) {
+  require bundle.has(seed), is_whole(bundle, Map(), cache), are_needed(bundle, [seed], cache)
+  claim is_closed(bundle.keys(), cache) and is_closure(bundle.keys(), [seed], cache)
+}
+
+// Reading more links changes nothing that's settled.
+proof fn stay_settled<Id: Key + Copy>(
+  seeds: [Id],
+  records: Records<Id>,
+  refused: Map<Id, Shortfall>,
+  budget: Int,
+  before: LinkCache<Id>,
+  after: LinkCache<Id>,
+) {
+  require keeps_entries(before, after), are_settled(seeds, records, refused, budget, before)
+  claim are_settled(seeds, records, refused, budget, after)
+
+  stay_needed(records, admitted(seeds, refused), before, after)
+  prove every seed, shortfall in refused {
+    seeds.find(seed) is some(at)
+      and is_true_shortfall(shortfall, seed, admitted(seeds[..at], refused), budget, after)
+  } by {
+    if seeds.find(seed) is some(first) {
+      stays_true(shortfall, seed, admitted(seeds[..first], refused), budget, before, after)
+    }
+  }
+}
+
+proof fn stays_true<Id: Key + Copy>(
+  shortfall: Shortfall,
+  seed: Id,
+  earlier: [Id],
+  budget: Int,
+  before: LinkCache<Id>,
+  after: LinkCache<Id>,
+) {
+  require keeps_entries(before, after), is_true_shortfall(shortfall, seed, earlier, budget, before)
+  claim is_true_shortfall(shortfall, seed, earlier, budget, after)
+
+  closure_stays([seed], before, after)
+  closure_stays(earlier, before, after)
+}
+
+proof fn closure_stays<Id: Key + Copy>(starts: [Id], before: LinkCache<Id>, after: LinkCache<Id>) {
+  require keeps_entries(before, after)
+  claim every ids: List<Id> {
+    if is_closure(ids, starts, before) { is_closure(ids, starts, after) }
+  } by {
+    unfold is_closure(ids, starts, before)
+    prove is_closed(ids, after)
+    prove every id in ids { is_needed(id, starts, after) } by {
+      stays_needed(id, starts, before, after)
+    }
+  }
+}
+
+proof fn admission_settles<Id: Key + Copy>(
+  seeds: [Id],
+  seed: Id,
+  before: Records<Id>,
+  after: Records<Id>,
+  refused: Map<Id, Shortfall>,
+  budget: Int,
+  cache: LinkCache<Id>,
+) {
+  require are_settled(seeds, before, refused, budget, cache)
+  require not refused.has(seed), adds_just(seed, before, after, cache)
+  claim are_settled(seeds + [seed], after, refused, budget, cache)
+
+  unfold are_settled(seeds, before, refused, budget, cache)
+  refusals_stay(refused, seeds, seed, budget, cache)
+  starts = admitted(seeds + [seed], refused)
+  more_starts_need_more(admitted(seeds, refused), starts, cache)
+  more_starts_need_more([seed], starts, cache)
+}
+
+proof fn more_starts_need_more<Id: Key>(few: [Id], many: [Id], cache: LinkCache<Id>) {
+  require has_all(many, few)
+  claim every id: Id {
+    if is_needed(id, few, cache) { is_needed(id, many, cache) }
+  }
+}
+
+proof fn refusals_stay<Id: Key + Copy>(
+  refused: Map<Id, Shortfall>,
+  seeds: [Id],
+  next: Id,
+  budget: Int,
+  cache: LinkCache<Id>,
+) {
+  require are_true_refusals(refused, seeds, budget, cache)
+  claim are_true_refusals(refused, seeds + [next], budget, cache)
+
+  prove every seed, _ in refused {
+    seeds.find(seed) is some(at)
+      and (seeds + [next]).find(seed) == at
+      and (seeds + [next])[..at] == seeds[..at]
+  }
+}
+
+// The seed may have been refused before, and then nothing changes.
+proof fn refusal_settles<Id: Key + Copy>(
+  seeds: [Id],
+  seed: Id,
+  records: Records<Id>,
+  before: Map<Id, Shortfall>,
+  after: Map<Id, Shortfall>,
+  budget: Int,
+  cache: LinkCache<Id>,
+) {
+  require are_settled(seeds, records, before, budget, cache)
+  require is_complete(records), is_cached(records, cache), after.has(seed)
+  require every other: Id {
+    (other == seed and not before.has(seed)) or after.get(other) == before.get(other)
+  }
+
+  require before.has(seed)
+    or (not records.has(seed)
+      and falls_short(after[seed], seed, records, budget - records.size, cache))
+  claim are_settled(seeds + [seed], records, after, budget, cache)
+
+  unfold are_settled(seeds, records, before, budget, cache)
+  all = seeds + [seed]
+  refusals_stay(before, seeds, seed, budget, cache)
+  prove every other in seeds { after.has(other) == before.has(other) }
+  prove every at in 0..=seeds.size {
+    admitted(all[..at], after) == admitted(all[..at], before)
+  } by {
+    same_are_admitted(all[..at], before, after)
+  }
+
+  prove all[..seeds.size] == seeds
+  prove admitted(all, after) == admitted(seeds, before)
+  if not before.has(seed) {
+    prove all.find(seed) == seeds.size
+    shortfall_is_true(after[seed], seed, admitted(seeds, before), records, budget, cache)
+  }
+
+  prove are_true_refusals(after, all, budget, cache)
+}
+
+proof fn same_are_admitted<Id: Key + Copy>(
+  seeds: [Id],
+  a: Map<Id, Shortfall>,
+  b: Map<Id, Shortfall>,
+) {
+  require every seed in seeds { a.has(seed) == b.has(seed) }
+  claim admitted(seeds, a) == admitted(seeds, b)
+}
+
+proof fn shortfall_is_true<Id: Key + Copy>(
+  shortfall: Shortfall,
+  seed: Id,
+  earlier: [Id],
+  records: Records<Id>,
+  budget: Int,
+  cache: LinkCache<Id>,
+) {
+  require is_complete(records), is_cached(records, cache), are_needed(records, earlier, cache)
+  require every id in earlier { records.has(id) }
+  require falls_short(shortfall, seed, records, budget - records.size, cache)
+  claim is_true_shortfall(shortfall, seed, earlier, budget, cache)
+
+  taken = records.keys()
+  prove every id: Id { taken.has(id) == records.has(id) }
+  prove is_closed(taken, cache)
+  prove is_closure(taken, earlier, cache)
+  prove every needed: List<Id> {
+    needed.count(id => not taken.has(id)) == needed.count(id => not records.has(id))
+  } by {
+    count_same(needed, id => not taken.has(id), id => not records.has(id))
+  }
+}
