@@ -18,7 +18,9 @@ fn admit_seeds<Id: Key + Copy + Owned, E>(
 ) -> Map<Id, Shortfall> fails E {
   proved require records.is_empty()
   claim if succeeds { records.size <= budget and is_complete(records) }
+  claim if succeeds { is_cached(records, cache) }
   claim if succeeds { are_true_refusals(result, seeds, budget, cache) }
+  claim if succeeds { refuses_only_misfits(result, seeds, budget, cache) }
   claim if succeeds {
     every seed in seeds { records.has(seed) or result.has(seed) }
   }
@@ -52,6 +54,7 @@ fn admit_seeds<Id: Key + Copy + Owned, E>(
     prove seeds[..at + 1] == seeds[..at] + [seed]
   }
 
+  proof refused_seeds_are_misfits(refused, seeds, budget, cache)
   refused
 }
 
@@ -123,7 +126,11 @@ fn admit_neighbors<Id: Key + Copy + Owned, E>(
   edit cache: LinkCache<Id>,
   neighbors: fn(Id) -> List<Link<Id>> fails E,
 ) fails E {
-  proved require records.size <= budget and is_complete(records)
+  proved require records.size <= budget and is_complete(records) and is_cached(records, cache)
+  claim if succeeds {
+    is_cached(records, cache) and keeps_entries(old cache, cache)
+  }
+
   claim if succeeds { records.size <= budget and is_complete(records) }
   claim if succeeds {
     every id, _ in old records { records.has(id) }
@@ -135,9 +142,12 @@ fn admit_neighbors<Id: Key + Copy + Owned, E>(
 
   var tried = Set<Id>(), done: Size = 0
   while done < records.size < budget {
+    invariant is_cached(records, cache) and keeps_entries(old cache, cache)
+
     distance = records.value_at(done).distance + 1
     candidates = candidates_of(records.key_at(done), records.value_at(done), limits)
     for (candidate, reason) in candidates {
+      invariant is_cached(records, cache) and keeps_entries(old cache, cache)
       invariant if is_faithful(old records, old cache, neighbors) {
         is_faithful(records, cache, neighbors)
       }

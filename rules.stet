@@ -221,6 +221,20 @@ pub spec fn are_true_refusals<Id: Key + Copy>(
   }
 }
 
+// No complete set of records within the budget could hold a refused seed and the admitted ones.
+pub spec fn refuses_only_misfits<Id: Key + Copy>(
+  refused: Map<Id, Shortfall>,
+  seeds: [Id],
+  budget: Int,
+  known: Map<Id, List<Link<Id>>>,
+) -> Bool {
+  every ids: List<Id> {
+    if ids.size <= budget and is_closed(ids, known) and has_all(ids, admitted(seeds, refused)) {
+      every seed, _ in refused { not ids.has(seed) }
+    }
+  }
+}
+
 spec fn admitted<Id: Key + Copy>(seeds: [Id], refused: Map<Id, Shortfall>) -> [Id] {
   seeds.filter(seed => not refused.has(seed))
 }

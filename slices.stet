@@ -130,7 +130,7 @@ pub fn extract<Id: Key + Copy + Owned, E>(
   }
 
   claim if succeeds {
-    every seed in seeds { result.records.has(seed) or result.refused_seeds.has(seed) }
+    every seed in seeds { result.records.has(seed) != result.refused_seeds.has(seed) }
   }
 
   // A seed that fits is never refused, and one that doesn't is told just what it needs.
@@ -138,12 +138,16 @@ pub fn extract<Id: Key + Copy + Owned, E>(
     any known: Map<Id, List<Link<Id>>> {
       is_true_cache(known, neighbors)
         and are_true_refusals(result.refused_seeds, seeds, budget, known)
+        and refuses_only_misfits(result.refused_seeds, seeds, budget, known)
     }
   }
 
   var records = Map<Id, Record<Id>>(), cache = Map<Id, List<Link<Id>>>()
   refused_seeds = admit_seeds(edit records, seeds, budget, edit cache, neighbors)
+  spec read_for_seeds = cache
   admit_neighbors(edit records, budget, limits, edit cache, neighbors)
+  proof refused_seeds_stay_out(refused_seeds, seeds, records, budget, read_for_seeds, cache)
+
   loading_order = plan_loading(records)
   dropped_links = dropped_links_of(records)
   Slice { records, refused_seeds, loading_order, dropped_links }

@@ -224,3 +224,79 @@ proof fn shortfall_is_true<Id: Key + Copy>(
     count_same(needed, id => not taken.has(id), id => not records.has(id))
   }
 }
+
+proof fn refused_seeds_are_misfits<Id: Key + Copy>(
+  refused: Map<Id, Shortfall>,
+  seeds: [Id],
+  budget: Int,
+  cache: LinkCache<Id>,
+) {
+  require are_true_refusals(refused, seeds, budget, cache)
+  claim refuses_only_misfits(refused, seeds, budget, cache)
+
+  prove every ids: List<Id> {
+    every seed, shortfall in refused {
+      if is_closed(ids, cache) and has_all(ids, admitted(seeds, refused)) and ids.has(seed) {
+        ids.size > budget
+      }
+    }
+  } by {
+    if seeds.find(seed) is some(at) {
+      shortfall_breaks_budget(shortfall, seed, admitted(seeds[..at], refused), ids, budget, cache)
+    }
+  }
+}
+
+// What the earlier seeds took and what this one lacks are different records, and `ids` has them
+// all.
+proof fn shortfall_breaks_budget<Id: Key + Copy>(
+  shortfall: Shortfall,
+  seed: Id,
+  earlier: [Id],
+  ids: List<Id>,
+  budget: Int,
+  cache: LinkCache<Id>,
+) {
+  require is_true_shortfall(shortfall, seed, earlier, budget, cache)
+  require every id: Id {
+    if is_needed(id, [seed], cache) or is_needed(id, earlier, cache) { ids.has(id) }
+  }
+
+  claim ids.size > budget
+
+  prove every needed: List<Id> {
+    every taken: List<Id> {
+      if is_closure(needed, [seed], cache) and is_closure(taken, earlier, cache) {
+        taken.size + needed.count(id => not taken.has(id)) <= ids.size
+      }
+    }
+  } by {
+    union_is_no_larger(needed, taken, ids)
+  }
+}
+
+proof fn union_is_no_larger<Id: Key + Copy>(needed: [Id], taken: [Id], ids: [Id]) {
+  require has_no_repeats(needed), has_no_repeats(taken), has_all(ids, needed), has_all(ids, taken)
+  claim taken.size + needed.count(id => not taken.has(id)) <= ids.size
+
+  pigeonhole(taken + needed.filter(id => not taken.has(id)), id => id, ids)
+}
+
+// However the slice grows after the seeds are tried, it has no room for one that was refused.
+proof fn refused_seeds_stay_out<Id: Key + Copy>(
+  refused: Map<Id, Shortfall>,
+  seeds: [Id],
+  records: Records<Id>,
+  budget: Int,
+  before: LinkCache<Id>,
+  after: LinkCache<Id>,
+) {
+  require refuses_only_misfits(refused, seeds, budget, before), keeps_entries(before, after)
+  require records.size <= budget, is_complete(records), is_cached(records, after)
+  require every seed in seeds { records.has(seed) or refused.has(seed) }
+  claim every seed, _ in refused { not records.has(seed) }
+
+  ids = records.keys()
+  prove is_closed(ids, before) and has_all(ids, admitted(seeds, refused))
+  prove every seed, _ in refused { not ids.has(seed) }
+}
