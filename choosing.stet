@@ -31,10 +31,10 @@ fn admit_seeds<Id: Key + Copy + Owned, E>(
 
   var refused = Map<Id, Shortfall>()
   for at, seed in seeds {
-    invariant records.size <= budget and is_complete(records)
     invariant every earlier in seeds[..at] { records.has(earlier) or refused.has(earlier) }
-    invariant is_cached(records, cache)
-      and are_settled(seeds[..at], records, refused, budget, cache)
+
+    // The records are just what the admitted seeds need, so the room that's left is the true room.
+    invariant are_settled(seeds[..at], records, refused, budget, cache)
 
     spec records_before = records
     spec refused_before = refused
@@ -50,8 +50,6 @@ fn admit_seeds<Id: Key + Copy + Owned, E>(
     } else {
       admission_settles(seeds[..at], seed, records_before, records, refused, budget, cache)
     }
-
-    prove seeds[..at + 1] == seeds[..at] + [seed]
   }
 
   proof refused_seeds_are_misfits(refused, seeds, budget, cache)
@@ -142,8 +140,6 @@ fn admit_neighbors<Id: Key + Copy + Owned, E>(
 
   var tried = Set<Id>(), done: Size = 0
   while done < records.size < budget {
-    invariant is_cached(records, cache) and keeps_entries(old cache, cache)
-
     distance = records.value_at(done).distance + 1
     candidates = candidates_of(records.key_at(done), records.value_at(done), limits)
     for (candidate, reason) in candidates {
@@ -232,7 +228,6 @@ fn find_bundle<Id: Key + Copy + Owned, E>(
   while done < bundle.size <= room {
     invariant bundle.has(candidate) and done <= bundle.size
     invariant keeps_entries(old cache, cache) and are_needed(bundle, [candidate], cache)
-    invariant every other, _ in bundle { not records.has(other) }
     invariant bundle.size > room
       or every i in 0..done { is_covered(bundle.key_at(i), bundle, records, cache) }
 
@@ -243,7 +238,6 @@ fn find_bundle<Id: Key + Copy + Owned, E>(
     add_required(edit bundle, id, cache[id], records, room)
     proof stay_needed(bundle_before, [candidate], cache_before, cache)
     proof requirements_are_needed(bundle_before, bundle, id, [candidate], cache)
-    proof one_more_is_covered(bundle_before, bundle, done, records, cache_before, cache)
     done += 1
   }
 

@@ -19,9 +19,8 @@ pub fn in_order(take edges: List<List<Size>>, preferred: [Size]) -> List<List<Si
 
   roots = preferred + List.filled_by(edges.size, node => Size(node))
   var search = Search { marks: List.filled(edges.size, Mark.unseen), edges }
-  for at, root in roots {
+  for root in roots {
     invariant search.edges == old edges and search.open.is_empty()
-    invariant every earlier in roots[..at] { search.marks.get(earlier) is some(:grouped) }
 
     search.explore(root)
   }

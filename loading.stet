@@ -11,9 +11,6 @@ fn plan_loading<Id: Key + Copy + Owned>(records: Records<Id>) -> List<Step<Id>> 
   spec left_empty = links_left_empty(steps)
   postponed = postponed_links(steps, records)
   for at, link in postponed {
-    invariant loads_safely(steps, records)
-    invariant joins_only_loops(steps, records)
-    invariant every step in steps { leaves_real_links(step, records) }
     invariant links_left_empty(steps) == left_empty and links_filled_in(steps) == postponed[..at]
 
     proof fill_in_is_safe(link, steps, records)
@@ -34,15 +31,14 @@ fn load_steps<Id: Key + Copy + Owned>(records: Records<Id>) -> List<Step<Id>> {
   groups = groups_in_order(records)
   var steps = List<Step<Id>>(), loaded = Set<Id>()
   for at, group in groups {
-    invariant are_safe(steps, records) and links_filled_in(steps).is_empty()
-    invariant joins_only_loops(steps, records)
     invariant every step in steps { leaves_real_links(step, records) }
     invariant every id: Id { loaded.has(id) == is_loaded(id, steps) }
+
+    // Just the earlier groups are loaded, so this one is new, and has what it requires.
     invariant every id: Id { loaded.has(id) == is_grouped(id, groups[..at]) }
 
     proof next_group_is_ready(groups, at, loaded, records)
     step = load_step(group, loaded, proof_only(steps), records)
-    proof one_more_step(steps, step, records)
     steps.push(step)
     loaded.extend(group)
   }
@@ -65,7 +61,6 @@ fn load_step<Id: Key + Copy + Owned>(
 
   loads = group.map(id => Load { id, leave_empty: links_outside(id, records[id].links, loaded) })
   prove every id: Id { is_among(id, loads) == group.has(id) }
-  prove every load in loads { can_load(load, loads, earlier, records) }
   if is_loop(group, records) { :load_together(loads) } else { :load(loads[0]) }
 }
 

@@ -36,11 +36,7 @@ fn required_nodes<Id: Key + Copy + Owned>(links: [Link<Id>], records: Records<Id
   }
 
   var nodes = List<Size>()
-  for at, link in links {
-    invariant every node in 0..records.size {
-      nodes.has(node) == is_required(records.key_at(node), links[..at])
-    }
-
+  for link in links {
     if link is :required(_, target) and records.position(target) is some(node) { nodes.push(node) }
   }
 

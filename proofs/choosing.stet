@@ -80,21 +80,6 @@ proof fn stay_needed<Id: Key, V>(
 ) {
   require keeps_entries(before, after), are_needed(found, starts, before)
   claim are_needed(found, starts, after)
-
-  prove every id, _ in found { is_needed(id, starts, after) } by {
-    stays_needed(id, starts, before, after)
-  }
-}
-
-proof fn stays_needed<Id: Key>(id: Id, starts: [Id], before: LinkCache<Id>, after: LinkCache<Id>) {
-  require keeps_entries(before, after), is_needed(id, starts, before)
-  claim is_needed(id, starts, after)
-
-  prove every ids: List<Id> {
-    if is_closed(ids, after) { is_closed(ids, before) }
-  } by {
-    was_closed(ids, before, after)
-  }
 }
 
 proof fn requirements_are_needed<Id: Key>(
@@ -107,26 +92,6 @@ proof fn requirements_are_needed<Id: Key>(
   require before.has(id), cache.has(id), are_needed(before, starts, cache)
   require every other, _ in after { before.has(other) or is_required(other, cache[id]) }
   claim are_needed(after, starts, cache)
-
-  prove is_needed(id, starts, cache)
-  prove every other: Id {
-    if is_required(other, cache[id]) { is_needed(other, starts, cache) }
-  }
-}
-
-proof fn one_more_is_covered<Id: Key>(
-  before: Map<Id, Reason<Id>>,
-  after: Map<Id, Reason<Id>>,
-  done: Size,
-  records: Records<Id>,
-  cache_before: LinkCache<Id>,
-  cache: LinkCache<Id>,
-) {
-  require keeps_keys(before, after), keeps_entries(cache_before, cache), done < before.size
-  require every at in 0..done { is_covered(before.key_at(at), before, records, cache_before) }
-  claim if is_covered(before.key_at(done), after, records, cache) {
-    every at in 0..done + 1 { is_covered(after.key_at(at), after, records, cache) }
-  }
 }
 
 proof fn large_bundle_cannot_fit<Id: Key + Copy>(

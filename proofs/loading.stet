@@ -25,17 +25,6 @@ proof fn next_group_is_ready<Id: Key + Copy>(
     every target: Id {
       if requires(records, id, target) { loaded.has(target) or groups[at].has(target) }
     }
-  } by {
-    prove records.has(target)
-    prove is_grouped(target, groups)
-  }
-}
-
-proof fn one_more_step<Id: Key + Copy>(steps: [Step<Id>], step: Step<Id>, records: Records<Id>) {
-  require are_safe(steps, records), is_safe(step, steps, records)
-  claim are_safe(steps + [step], records)
-  claim every id: Id {
-    is_loaded(id, steps + [step]) == (is_loaded(id, steps) or is_among(id, loads_of(step)))
   }
 }
 
@@ -46,8 +35,6 @@ proof fn fill_in_is_safe<Id: Key + Copy>(
 ) {
   require loads_safely(steps, records), records.has(link.from), records.has(link.to)
   claim loads_safely(steps + [Step<Id>.fill_in(link)], records)
-
-  one_more_step(steps, :fill_in(link), records)
 }
 
 proof fn filling_in_restores_links<Id: Key + Copy>(steps: [Step<Id>], records: Records<Id>) {

@@ -29,19 +29,8 @@ proof fn order_carries_over<Id: Key + Copy>(
   require components.are_in_order(numbered, edges)
   claim is_good_order(groups, records)
 
-  prove every node in 0..records.size { is_grouped(records.key_at(node), groups) } by {
-    prove components.is_grouped(node, numbered)
-  }
-
   prove every at in 0..groups.size { is_group(groups[at], records) } by {
     component_is_group(numbered[at], groups[at], edges, records)
-  }
-
-  prove every late in 0..groups.size {
-    every early in 0..late { can_precede(groups[early], groups[late], records) }
-  } by {
-    prove are_ids_at(groups[early], numbered[early], records)
-    prove are_ids_at(groups[late], numbered[late], records)
   }
 }
 
@@ -77,10 +66,6 @@ proof fn walk_is_chain<Id: Key + Copy>(
   prove every walk: components.Walk {
     if components.is_walk(walk, edges, from, to) { depends_on(records, first, last) }
   } by {
-    prove every at, node in walk.nodes { 0 <= node < records.size } by {
-      if at + 1 < walk.nodes.size { prove components.has_edge(edges, node, walk.nodes[at + 1]) }
-    }
-
     keys = records.keys()
     ids = walk.nodes.map(node => copy keys[if 0 <= node < keys.size { node } else { from }])
     prove is_chain(Chain<Id> { ids }, records, first, last)

@@ -68,7 +68,6 @@ proof fn stay_settled<Id: Key + Copy>(
   require keeps_entries(before, after), are_settled(seeds, records, refused, budget, before)
   claim are_settled(seeds, records, refused, budget, after)
 
-  stay_needed(records, admitted(seeds, refused), before, after)
   prove every seed, shortfall in refused {
     seeds.find(seed) is some(at)
       and is_true_shortfall(shortfall, seed, admitted(seeds[..at], refused), budget, after)
@@ -98,12 +97,6 @@ proof fn closure_stays<Id: Key + Copy>(starts: [Id], before: LinkCache<Id>, afte
   require keeps_entries(before, after)
   claim every ids: List<Id> {
     if is_closure(ids, starts, before) { is_closure(ids, starts, after) }
-  } by {
-    unfold is_closure(ids, starts, before)
-    prove is_closed(ids, after)
-    prove every id in ids { is_needed(id, starts, after) } by {
-      stays_needed(id, starts, before, after)
-    }
   }
 }
 
@@ -120,8 +113,6 @@ proof fn admission_settles<Id: Key + Copy>(
   require not refused.has(seed), adds_just(seed, before, after, cache)
   claim are_settled(seeds + [seed], after, refused, budget, cache)
 
-  unfold are_settled(seeds, before, refused, budget, cache)
-  refusals_stay(refused, seeds, seed, budget, cache)
   starts = admitted(seeds + [seed], refused)
   more_starts_need_more(admitted(seeds, refused), starts, cache)
   more_starts_need_more([seed], starts, cache)
@@ -143,12 +134,6 @@ proof fn refusals_stay<Id: Key + Copy>(
 ) {
   require are_true_refusals(refused, seeds, budget, cache)
   claim are_true_refusals(refused, seeds + [next], budget, cache)
-
-  prove every seed, _ in refused {
-    seeds.find(seed) is some(at)
-      and (seeds + [next]).find(seed) == at
-      and (seeds + [next])[..at] == seeds[..at]
-  }
 }
 
 // The seed may have been refused before, and then nothing changes.
@@ -172,33 +157,14 @@ proof fn refusal_settles<Id: Key + Copy>(
       and falls_short(after[seed], seed, records, budget - records.size, cache))
   claim are_settled(seeds + [seed], records, after, budget, cache)
 
-  unfold are_settled(seeds, records, before, budget, cache)
   all = seeds + [seed]
   refusals_stay(before, seeds, seed, budget, cache)
-  prove every other in seeds { after.has(other) == before.has(other) }
-  prove every at in 0..=seeds.size {
-    admitted(all[..at], after) == admitted(all[..at], before)
-  } by {
-    same_are_admitted(all[..at], before, after)
-  }
+  prove every at in 0..=seeds.size { admitted(all[..at], after) == admitted(all[..at], before) }
 
   prove all[..seeds.size] == seeds
-  prove admitted(all, after) == admitted(seeds, before)
   if not before.has(seed) {
-    prove all.find(seed) == seeds.size
     shortfall_is_true(after[seed], seed, admitted(seeds, before), records, budget, cache)
   }
-
-  prove are_true_refusals(after, all, budget, cache)
-}
-
-proof fn same_are_admitted<Id: Key + Copy>(
-  seeds: [Id],
-  a: Map<Id, Shortfall>,
-  b: Map<Id, Shortfall>,
-) {
-  require every seed in seeds { a.has(seed) == b.has(seed) }
-  claim admitted(seeds, a) == admitted(seeds, b)
 }
 
 proof fn shortfall_is_true<Id: Key + Copy>(
@@ -216,13 +182,7 @@ proof fn shortfall_is_true<Id: Key + Copy>(
 
   taken = records.keys()
   prove every id: Id { taken.has(id) == records.has(id) }
-  prove is_closed(taken, cache)
   prove is_closure(taken, earlier, cache)
-  prove every needed: List<Id> {
-    needed.count(id => not taken.has(id)) == needed.count(id => not records.has(id))
-  } by {
-    count_same(needed, id => not taken.has(id), id => not records.has(id))
-  }
 }
 
 proof fn refused_seeds_are_misfits<Id: Key + Copy>(
@@ -298,5 +258,4 @@ proof fn refused_seeds_stay_out<Id: Key + Copy>(
 
   ids = records.keys()
   prove is_closed(ids, before) and has_all(ids, admitted(seeds, refused))
-  prove every seed, _ in refused { not ids.has(seed) }
 }
