@@ -10,7 +10,10 @@ pub type Edges = [List<Size>]
 // preferred order, but pulls forward whatever a node leads to.
 pub fn in_order(take edges: List<List<Size>>, preferred: [Size]) -> List<List<Size>> {
   require preferred.all(node => node < edges.size)
-  proved require is_graph(edges)
+
+  // As a `proved require`, this would make each program that uses the package repeat its proofs.
+  require edges.all(targets => targets.all(target => target < edges.size))
+
   claim never panics
   claim terminates
   claim every node in 0..(old edges).size { is_grouped(node, result) }
