@@ -101,6 +101,13 @@ test "the neighbor function's failure reaches the caller" {
   }) fails NoSuchRecord { id: "peru" }
 }
 
+test "a failure reaches the caller even from a candidate or a seed that wouldn't have fit" {
+  expect extract<Text>([each("depot", "van")], 2, id => {
+    if id == "bus" or id == "fuel" { fail NoSuchRecord { id } }
+    links_in(depot, id)
+  }) fails NoSuchRecord { .. }
+}
+
 const school: List<(Text, List<Link<Text>>)> = [
   ("class", [:optional("tutor", "tom"), :one_to_many("pupils", ["pam", "pat", "pia"])]),
   ("tom", [:required("office", "attic"), :required("contract", "c1")]),

@@ -49,6 +49,7 @@ fn check(world: World) {
     expect links.all(link => rows.has(link.from) and rows.has(link.to))
   }
 
+  expect slice.loading_order.map(step => step is :fill_in(_)).is_sorted()  // Fill-ins come last.
   expect rows == Set.of(slice.records.keys())
   original = slice.records.keys().flat_map(id => optional_links(world, id))
   expect in_order(links) == in_order(original.filter(link => rows.has(link.to)))
