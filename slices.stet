@@ -90,6 +90,8 @@ pub type Step<Id> =
 
 // The records that a step loads.
 pub fn Step.loads<Id: Copy>(self) -> List<Load<Id>> {
+  claim identical(result, loads_of(self))
+
   match self {
     :load(load) => [load]
     :load_together(loads) => loads
