@@ -25,6 +25,7 @@
 - An optional link is kept whenever its target is in the slice, even if a limit stopped the search
   from following it.
 - A record that requires itself is a loop of one, and gets a `:load_together` step.
+- The records within a `:load_together` step are in no promised order.
 - An optional link to its own record, or within one `:load_together` step, is postponed.
 - Fill-ins come after all the loads. They aren't always the fewest that would break the loops.
 - If the neighbor function fails, even for a record that wouldn't have been admitted, `extract`

@@ -65,15 +65,38 @@ Your function is called at most once for each record. A slice of 200,000 records
 - A refused seed's requirements are read to their end, to find its size. To stop that, have your function fail.
 
 ## What's proved
-These hold for every slice that's returned, whatever the seeds, budget, limits and links. They're proved with Ints for ids (proved.stet), and with the demo's records.
+These hold for every slice that's returned, whatever the seeds, budget, limits and links. They're the claims of `extract`, whose terms are in rules.stet.
+
+The records:
 - No record lacks one that it requires.
 - The slice has no more records than the budget.
-- Every seed is in the slice or among the refused seeds.
-- Each record's `links` are the ones that your function gave. This proof covers only functions that change nothing and use no ports.
+- Every seed is either in the slice or among the refused seeds, and never both.
 
-One rule is checked on every call, and it's proved that no slice is returned without passing that check: the loading order loads every record, and no step refers to a record that isn't there yet. A bad order would be a panic.
+The loading order:
+- It loads each record of the slice exactly once, and no step refers to a record that isn't there yet.
+- Records load together only if each requires all the others, directly or not. One that's alone in such a step requires itself.
+- A record leaves empty just those of its optional links whose targets aren't loaded yet.
+- Each of those links is filled in afterward if its target is in the slice, and nothing else is filled in.
+- `dropped_links` has just the optional links that lead out of the slice.
 
-The rest is only tested, on generated databases against plain models and a pretend database:
-- What fits is admitted, the limits are kept, and the reasons and the refused seeds' sizes are right.
-- No record is loaded twice, and only true loops load together.
-- A link is postponed only if it's on a loop, and is always filled in afterward.
+If your function changes nothing and uses no ports:
+- Each record's `links` are the ones that your function gives.
+- A seed that fits is never refused. One is refused only if it and the seeds admitted before it, with all that they require, are more than the budget.
+- A refused seed's `size`, `missing` and `room` are exact.
+
+### Where the proofs stop
+- They're made with Ints for ids (proved.stet), and with the demo's records. Other types of id run the same code.
+- They don't say that `extract` returns. It won't if a seed requires an endless chain and your function never fails.
+- They would still hold if no optional or one-to-many link were ever followed.
+
+### What's only tested
+On examples, and on generated databases against plain models and a pretend database:
+- Which candidates are admitted: each gets one try, nearest first, and comes in if it fits the budget and the limits.
+- Each record's reason and distance are right.
+- Your function is called at most once for each record.
+- A link is postponed only if it's on a loop, and fill-ins come after all the loads.
+
+On examples alone:
+- Your function's failure reaches you.
+- A candidate is read no further than `required` and the room that's left allow.
+- Large slices, and many candidates that `required` rules out, don't take quadratic time (test/large.stet).
