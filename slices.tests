@@ -153,6 +153,16 @@ test "each kind of link has its own fan-out" {
     == "class tom attic c1 pam pat cal gus m1"
 }
 
+test "a record beyond the limits isn't read, so it can't make the call fail" {
+  limits = Limits { optional: Reach { depth: 0 }, one_to_many: Reach { fan_out: 2 } }
+  slice = extract<Text>(["class"], 99, id => {
+    if id == "tom" or id == "pia" { fail NoSuchRecord { id } }
+    links_in(school, id)
+  }, limits)
+
+  expect slice.records.keys() == ["class", "pam", "pat", "m1"]
+}
+
 test "a candidate that requires too many new records is left out whole" {
   expect ids_around_class(99, Limits { required: 2 }) == ids_around_class(99)
   expect ids_around_class(99, Limits { required: 1 }) == "class pam pat pia m1"

@@ -16,7 +16,6 @@ fn check(world: World) {
     world.links[id]
   }, world.limits)
 
-  expect Set.of(asked).size == asked.size
   expect slice.records.size <= world.budget
   for id, record in slice.records {
     expect record.links == world.links[id]
@@ -27,6 +26,15 @@ fn check(world: World) {
   check_seeds(world, slice)
   check_candidates(world, slice)
   check_nothing_is_missed(world, slice)
+  check_reads(world, slice, asked)
+}
+
+// Only the seeds, the targets in reach and what those require are read, and none of them twice.
+fn check_reads(world: World, slice: Slice<Int>, asked: [Int]) {
+  starts = world.seeds + slice.records.keys().flat_map(id => targets_in_reach(world, slice, id))
+  allowed = Set.of(starts.flat_map(id => world.bundle(id).keys()))
+  expect asked.all(id => allowed.has(id))
+  expect Set.of(asked).size == asked.size
 }
 
 // The model tries each seed in turn on whole sets.
