@@ -138,35 +138,106 @@ fn admit_neighbors<Id: Key + Copy + Owned, E>(
     is_faithful(records, cache, neighbors)
   }
 
+  claim if succeeds { skips_only_misfits(records, budget, limits, cache) }
+
   var tried = Set<Id>(), done: Size = 0
   while done < records.size < budget {
+    invariant done <= records.size and are_decided(tried, records, budget, limits, cache)
+    invariant every at in 0..done { is_followed(records.value_at(at), limits, records, tried) }
+
     distance = records.value_at(done).distance + 1
     candidates = candidates_of(records.key_at(done), records.value_at(done), limits)
-    for (candidate, reason) in candidates {
+    spec earlier = records
+    spec tried_earlier = tried
+    for at, (candidate, reason) in candidates {
       invariant is_cached(records, cache) and keeps_entries(old cache, cache)
       invariant if is_faithful(old records, old cache, neighbors) {
         is_faithful(records, cache, neighbors)
       }
 
+      invariant keeps_records(earlier, records) and tried.has_all(tried_earlier)
+      invariant are_decided(tried, records, budget, limits, cache)
+      invariant every other in candidates[..at] { records.has(other.0) or tried.has(other.0) }
+
+      spec tried_before = tried
+      spec records_before = records
+      spec cache_before = cache
       if records.has(candidate) or not tried.add(candidate) { continue }
-      room = limits.largest_bundle(budget - records.size)
-      if find_bundle(candidate, reason, records, room, edit cache, neighbors) is some(bundle) {
-        admit(edit records, bundle, distance, cache)
-      }
+      admit_candidate(
+        edit records,
+        candidate,
+        reason,
+        distance,
+        budget,
+        limits,
+        edit cache,
+        neighbors,
+      )
+      proof stay_decided(tried_before, records_before, records, budget, limits, cache_before, cache)
     }
 
     done += 1
   }
 }
 
+// Admits a candidate with all that it requires, unless that's too much.
+fn admit_candidate<Id: Key + Copy + Owned, E>(
+  edit records: Records<Id>,
+  candidate: Id,
+  reason: Reason<Id>,
+  distance: Size,
+  budget: Size,
+  limits: Limits,
+  edit cache: LinkCache<Id>,
+  neighbors: fn(Id) -> List<Link<Id>> fails E,
+) fails E {
+  proved require records.size <= budget and is_complete(records) and is_cached(records, cache)
+  proved require not records.has(candidate)
+  claim if succeeds {
+    records.size <= budget and is_complete(records) and is_cached(records, cache)
+  }
+
+  claim keeps_records(old records, records) and keeps_entries(old cache, cache)
+  claim if succeeds {
+    records.has(candidate) or is_too_large(candidate, records, budget, limits, cache)
+  }
+
+  claim if succeeds and is_faithful(old records, old cache, neighbors) {
+    is_faithful(records, cache, neighbors)
+  }
+
+  room = limits.largest_bundle(budget - records.size)
+  if find_bundle(candidate, reason, records, room, edit cache, neighbors) is some(bundle) {
+    admit(edit records, bundle, distance, cache)
+  } else {
+    proof misfit_is_too_large(candidate, records, room, budget, limits, cache)
+  }
+}
+
 // The targets of a record's optional and one-to-many links that are within the limits, in order.
-fn candidates_of<Id: Copy + Owned>(
+fn candidates_of<Id: Key + Copy + Owned>(
   id: Id,
   record: Record<Id>,
   limits: Limits,
 ) -> List<(Id, Reason<Id>)> {
+  claim every target: Id {
+    if is_candidate(target, record, limits) {
+      any found in result { found.0 == target }
+    }
+  }
+
   var candidates = List<(Id, Reason<Id>)>(), optional_rank: Size = 0
-  for link in record.links {
+  for at, link in record.links {
+    invariant optional_rank == optional_count(record.links[..at])
+    invariant every target: Id {
+      every earlier in 0..at {
+        if reaches(record, earlier, target, limits) {
+          any found in candidates { found.0 == target }
+        }
+      }
+    }
+
+    spec before = candidates
     match link {
       :required(_, _) => {}
       :optional(name, target) => {
@@ -177,6 +248,11 @@ fn candidates_of<Id: Copy + Owned>(
         optional_rank += 1
       }
       :one_to_many(name, targets) => for rank, target in targets {
+        invariant before.is_prefix_of(candidates)
+        invariant every other in targets[..rank] {
+          any found in candidates { found.0 == other }
+        }
+
         if not limits.one_to_many.allows(record.distance, rank) { break }
         candidates.push((target, :one_to_many(id, name)))
       }
@@ -219,7 +295,10 @@ fn find_bundle<Id: Key + Copy + Owned, E>(
   claim keeps_entries(old cache, cache)
 
   // It takes nothing needless, and only gives up on a candidate that can't fit.
-  claim if succeeds and result is some(found) { are_needed(found, [candidate], cache) }
+  claim if succeeds and result is some(found) {
+    are_needed(found, [candidate], cache) and every id, _ in found { not records.has(id) }
+  }
+
   claim if succeeds and result is none { cannot_fit(candidate, records, room, cache) }
 
   // The map is also the search's queue, since it keeps its entries in order.
@@ -289,8 +368,9 @@ fn admit<Id: Key + Copy + Owned>(
   cache: LinkCache<Id>,
 ) {
   proved require is_complete(records) and is_whole(bundle, records, cache)
+  proved require every id, _ in bundle { not records.has(id) }
   claim is_complete(records) and records.size <= old records.size + bundle.size
-  claim every id, _ in old records { records.has(id) }
+  claim keeps_records(old records, records)
   claim every id, _ in bundle { records.has(id) }
   claim every id, _ in records { bundle.has(id) or (old records).has(id) }
   claim every id, record in records {
@@ -299,7 +379,7 @@ fn admit<Id: Key + Copy + Owned>(
 
   for id, reason in bundle {
     invariant every _, record in records { are_met(record.links, bundle, old records) }
-    invariant every other, _ in old records { records.has(other) }
+    invariant keeps_records(old records, records)
     invariant every other, _ in bundle { _rest.has(other) or records.has(other) }
     invariant records.size + _rest.size() <= old records.size + bundle.size
 

@@ -263,6 +263,69 @@ spec fn counts<Id: Key>(shortfall: Shortfall, needed: [Id], taken: [Id], budget:
     and shortfall.missing > shortfall.room
 }
 
+// Unless the slice is full, it has every candidate that isn't too large for it.
+pub spec fn skips_only_misfits<Id: Key + Copy>(
+  records: Map<Id, Record<Id>>,
+  budget: Int,
+  limits: Limits,
+  known: Map<Id, List<Link<Id>>>,
+) -> Bool {
+  records.size == budget or every _, record in records {
+    every id: Id {
+      if is_candidate(id, record, limits) {
+        records.has(id) or is_too_large(id, records, budget, limits, known)
+      }
+    }
+  }
+}
+
+// With all that it requires, it would take the slice over its budget, or is over the limit.
+spec fn is_too_large<Id: Key + Copy>(
+  id: Id,
+  records: Map<Id, Record<Id>>,
+  budget: Int,
+  limits: Limits,
+  known: LinkCache<Id>,
+) -> Bool {
+  opaque
+  need_more_than(budget, records.keys() + [id], known)
+    or (limits.required is some(most) and need_more_than(most + 1, [id], known))
+}
+
+// The starts and all that they require are more than `most` records.
+spec fn need_more_than<Id: Key>(most: Int, starts: [Id], known: LinkCache<Id>) -> Bool {
+  opaque
+  every ids: List<Id> {
+    if has_all(ids, starts) and is_closed(ids, known) { ids.size > most }
+  }
+}
+
+spec fn is_candidate<Id: Key>(id: Id, record: Record<Id>, limits: Limits) -> Bool {
+  any at in 0..record.links.size { reaches(record, at, id, limits) }
+}
+
+// The record's link at this position is optional or one-to-many, and the limits let it lead to
+// `id`.
+spec fn reaches<Id: Key>(record: Record<Id>, at: Int, id: Id, limits: Limits) -> Bool {
+  0 <= at < record.links.size and match record.links[at] {
+    :required(_, _) => false
+    :optional(_, target) => target == id
+      and is_within(limits.optional, record.distance, optional_count(record.links[..at]))
+    :one_to_many(_, targets) => any rank, target in targets {
+      target == id and is_within(limits.one_to_many, record.distance, rank)
+    }
+  }
+}
+
+spec fn is_within(reach: Reach, distance: Int, rank: Int) -> Bool {
+  not (reach.depth is some(depth) and distance >= depth)
+    and not (reach.fan_out is some(fan_out) and rank >= fan_out)
+}
+
+spec fn optional_count<Id: Key>(links: [Link<Id>]) -> Int {
+  links.count(link => link is :optional(_, _))
+}
+
 // These are the starts and all that they require, directly or not, once each and with nothing else.
 spec fn is_closure<Id: Key>(ids: [Id], starts: [Id], known: LinkCache<Id>) -> Bool {
   opaque

@@ -9,7 +9,7 @@ import graph
 import ./components
 
 part choosing, loading, ordering, rules
-part proofs/choosing, proofs/loading, proofs/ordering, proofs/seeds
+part proofs/candidates, proofs/choosing, proofs/loading, proofs/ordering, proofs/seeds
 
 // A link from one record to others. Its name, such as a column's, is only handed back to you.
 pub type Link<Id> =
@@ -141,6 +141,13 @@ pub fn extract<Id: Key + Copy + Owned, E>(
       is_true_cache(known, neighbors)
         and are_true_refusals(result.refused_seeds, seeds, budget, known)
         and refuses_only_misfits(result.refused_seeds, seeds, budget, known)
+    }
+  }
+
+  // A candidate that fits is never left out.
+  claim if succeeds {
+    any known: Map<Id, List<Link<Id>>> {
+      is_true_cache(known, neighbors) and skips_only_misfits(result.records, budget, limits, known)
     }
   }
 
