@@ -18,7 +18,7 @@ fn admit_seeds<Id: Key + Copy + Owned, E>(
 ) -> Map<Id, Shortfall> fails E {
   proved require records.is_empty()
   claim if succeeds { records.size <= budget and is_complete(records) }
-  claim if succeeds { is_cached(records, cache) }
+  claim if succeeds { is_cached(records, cache) and are_seeded(records, seeds) }
   claim if succeeds { are_true_refusals(result, seeds, budget, cache) }
   claim if succeeds { refuses_only_misfits(result, seeds, budget, cache) }
   claim if succeeds {
@@ -32,6 +32,7 @@ fn admit_seeds<Id: Key + Copy + Owned, E>(
   var refused = Map<Id, Shortfall>()
   for at, seed in seeds {
     invariant every earlier in seeds[..at] { records.has(earlier) or refused.has(earlier) }
+    invariant are_seeded(records, seeds)
 
     // The records are just what the admitted seeds need, so the room that's left is the true room.
     invariant are_settled(seeds[..at], records, refused, budget, cache)
@@ -44,6 +45,7 @@ fn admit_seeds<Id: Key + Copy + Owned, E>(
       refused[seed] = shortfall
     }
 
+    proof stay_seeded(records_before, records, seed, seeds)
     proof stay_settled(seeds[..at], records_before, refused_before, budget, cache_before, cache)
     proof if refused.has(seed) {
       refusal_settles(seeds[..at], seed, records, refused_before, refused, budget, cache)
@@ -71,6 +73,7 @@ fn admit_seed<Id: Key + Copy + Owned, E>(
 
   claim keeps_entries(old cache, cache)
   claim if succeeds and result is none { adds_just(seed, old records, records, cache) }
+  claim if succeeds and result is none { marks_seed(old records, records, seed) }
   claim if succeeds and result is some(shortfall) {
     identical(records, old records)
       and falls_short(shortfall, seed, records, budget - records.size, cache)
@@ -90,6 +93,7 @@ fn admit_seed<Id: Key + Copy + Owned, E>(
     else return measure_shortfall(seed, records, room, edit cache, neighbors)
 
   admit(edit records, bundle, 0, cache)
+  proof bundle_is_added(old records, records, bundle, seed, Reason<Id>.seed, 0, cache)
   none
 }
 
@@ -119,12 +123,15 @@ fn measure_shortfall<Id: Key + Copy + Owned, E>(
 // admits. That's a breadth-first search, so near records get the budget before far ones.
 fn admit_neighbors<Id: Key + Copy + Owned, E>(
   edit records: Records<Id>,
+  seeds: ProofOnly<[Id]>,
   budget: Size,
   limits: Limits,
   edit cache: LinkCache<Id>,
   neighbors: fn(Id) -> List<Link<Id>> fails E,
 ) fails E {
   proved require records.size <= budget and is_complete(records) and is_cached(records, cache)
+  proved require has_true_reasons(records, seeds, limits)
+  claim if succeeds { has_true_reasons(records, seeds, limits) }
   claim if succeeds {
     is_cached(records, cache) and keeps_entries(old cache, cache)
   }
@@ -142,6 +149,7 @@ fn admit_neighbors<Id: Key + Copy + Owned, E>(
 
   var tried = Set<Id>(), done: Size = 0
   while done < records.size < budget {
+    invariant has_true_reasons(records, seeds, limits)
     invariant done <= records.size and are_decided(tried, records, budget, limits, cache)
     invariant every at in 0..done { is_followed(records.value_at(at), limits, records, tried) }
 
@@ -155,6 +163,7 @@ fn admit_neighbors<Id: Key + Copy + Owned, E>(
         is_faithful(records, cache, neighbors)
       }
 
+      invariant has_true_reasons(records, seeds, limits)
       invariant keeps_records(earlier, records) and tried.has_all(tried_earlier)
       invariant are_decided(tried, records, budget, limits, cache)
       invariant every other in candidates[..at] { records.has(other.0) or tried.has(other.0) }
@@ -172,6 +181,9 @@ fn admit_neighbors<Id: Key + Copy + Owned, E>(
         limits,
         edit cache,
         neighbors,
+      )
+      proof reasons_stay_true(
+        records_before, records, done, candidate, reason, distance, seeds, limits,
       )
       proof stay_decided(tried_before, records_before, records, budget, limits, cache_before, cache)
     }
@@ -199,7 +211,11 @@ fn admit_candidate<Id: Key + Copy + Owned, E>(
 
   claim keeps_records(old records, records) and keeps_entries(old cache, cache)
   claim if succeeds {
-    records.has(candidate) or is_too_large(candidate, records, budget, limits, cache)
+    if records.has(candidate) {
+      adds_bundle(old records, records, candidate, reason, distance)
+    } else {
+      identical(records, old records) and is_too_large(candidate, records, budget, limits, cache)
+    }
   }
 
   claim if succeeds and is_faithful(old records, old cache, neighbors) {
@@ -209,6 +225,7 @@ fn admit_candidate<Id: Key + Copy + Owned, E>(
   room = limits.largest_bundle(budget - records.size)
   if find_bundle(candidate, reason, records, room, edit cache, neighbors) is some(bundle) {
     admit(edit records, bundle, distance, cache)
+    proof bundle_is_added(old records, records, bundle, candidate, reason, distance, cache)
   } else {
     proof misfit_is_too_large(candidate, records, room, budget, limits, cache)
   }
@@ -220,6 +237,10 @@ fn candidates_of<Id: Key + Copy + Owned>(
   record: Record<Id>,
   limits: Limits,
 ) -> List<(Id, Reason<Id>)> {
+  claim every found in result {
+    explains(id, record, found.0, found.1, record.distance + 1, limits)
+  }
+
   claim every target: Id {
     if is_candidate(target, record, limits) {
       any found in result { found.0 == target }
@@ -228,6 +249,10 @@ fn candidates_of<Id: Key + Copy + Owned>(
 
   var candidates = List<(Id, Reason<Id>)>(), optional_rank: Size = 0
   for at, link in record.links {
+    invariant every found in candidates {
+      explains(id, record, found.0, found.1, record.distance + 1, limits)
+    }
+
     invariant optional_rank == optional_count(record.links[..at])
     invariant every target: Id {
       every earlier in 0..at {
@@ -248,6 +273,10 @@ fn candidates_of<Id: Key + Copy + Owned>(
         optional_rank += 1
       }
       :one_to_many(name, targets) => for rank, target in targets {
+        invariant every found in candidates {
+          explains(id, record, found.0, found.1, record.distance + 1, limits)
+        }
+
         invariant before.is_prefix_of(candidates)
         invariant every other in targets[..rank] {
           any found in candidates { found.0 == other }
@@ -294,6 +323,8 @@ fn find_bundle<Id: Key + Copy + Owned, E>(
   claim if succeeds and is_true_cache(old cache, neighbors) { is_true_cache(cache, neighbors) }
   claim keeps_entries(old cache, cache)
 
+  claim if succeeds and result is some(found) { is_explained(found, candidate, old reason, cache) }
+
   // It takes nothing needless, and only gives up on a candidate that can't fit.
   claim if succeeds and result is some(found) {
     are_needed(found, [candidate], cache) and every id, _ in found { not records.has(id) }
@@ -307,6 +338,7 @@ fn find_bundle<Id: Key + Copy + Owned, E>(
   while done < bundle.size <= room {
     invariant bundle.has(candidate) and done <= bundle.size
     invariant keeps_entries(old cache, cache) and are_needed(bundle, [candidate], cache)
+    invariant is_explained(bundle, candidate, old reason, cache)
     invariant bundle.size > room
       or every i in 0..done { is_covered(bundle.key_at(i), bundle, records, cache) }
 
@@ -315,6 +347,7 @@ fn find_bundle<Id: Key + Copy + Owned, E>(
     spec bundle_before = bundle
     read_links(id, edit cache, neighbors)
     add_required(edit bundle, id, cache[id], records, room)
+    proof stays_explained(bundle_before, bundle, done, cache_before, cache)
     proof stay_needed(bundle_before, [candidate], cache_before, cache)
     proof requirements_are_needed(bundle_before, bundle, id, [candidate], cache)
     done += 1
@@ -345,7 +378,7 @@ fn add_required<Id: Key + Copy + Owned>(
   records: Records<Id>,
   room: Int,
 ) {
-  claim keeps_keys(old bundle, bundle)
+  claim keeps_keys(old bundle, bundle) and adds_requirements(old bundle, bundle, id, links)
   claim bundle.size > room or are_met(links, bundle, records)
   claim every other, _ in bundle {
     (old bundle).has(other) or (is_required(other, links) and not records.has(other))
@@ -353,6 +386,7 @@ fn add_required<Id: Key + Copy + Owned>(
 
   for at, link in links {
     invariant keeps_keys(old bundle, bundle) and are_met(links[..at], bundle, records)
+    invariant adds_requirements(old bundle, bundle, id, links)
 
     if link is :required(name, target) and not records.has(target) and not bundle.has(target) {
       bundle[target] = :required(id, name)
@@ -369,20 +403,23 @@ fn admit<Id: Key + Copy + Owned>(
 ) {
   proved require is_complete(records) and is_whole(bundle, records, cache)
   proved require every id, _ in bundle { not records.has(id) }
-  claim is_complete(records) and records.size <= old records.size + bundle.size
+  claim is_complete(records) and records.size == old records.size + bundle.size
   claim keeps_records(old records, records)
+  claim ends_with(records, old records.size, bundle, distance)
   claim every id, _ in bundle { records.has(id) }
   claim every id, _ in records { bundle.has(id) or (old records).has(id) }
   claim every id, record in records {
     cache.get(id) == record.links or (old records).get(id)?.links == record.links
   }
 
-  for id, reason in bundle {
+  for at in 0..bundle.size {
     invariant every _, record in records { are_met(record.links, bundle, old records) }
-    invariant keeps_records(old records, records)
-    invariant every other, _ in bundle { _rest.has(other) or records.has(other) }
-    invariant records.size + _rest.size() <= old records.size + bundle.size
+    invariant keeps_records(old records, records) and records.size == old records.size + at
+    invariant ends_with(records, old records.size, bundle, distance)
+    invariant every earlier in 0..at { records.has(bundle.key_at(earlier)) }
+    invariant every later in at..bundle.size { not records.has(bundle.key_at(later)) }
 
-    records[id] = Record { reason, distance, links: cache[id] }
+    id = bundle.key_at(at)
+    records[id] = Record { reason: bundle.value_at(at), distance, links: cache[id] }
   }
 }

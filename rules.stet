@@ -33,6 +33,71 @@ pub spec fn has_true_links<Id: Key, E>(
   every id, record in records { neighbors(id) returns links and links == record.links }
 }
 
+// Each record is a seed, or an earlier record led to it. So its reasons lead back to a seed.
+pub spec fn has_true_reasons<Id: Key + Copy>(
+  records: Map<Id, Record<Id>>,
+  seeds: [Id],
+  limits: Limits,
+) -> Bool {
+  opaque
+  every at in 0..records.size { has_true_reason(records, at, seeds, limits) }
+}
+
+spec fn has_true_reason<Id: Key + Copy>(
+  records: Map<Id, Record<Id>>,
+  at: Int,
+  seeds: [Id],
+  limits: Limits,
+) -> Bool {
+  if not (0 <= at < records.size) { return false }
+  id = records.key_at(at)
+  record = records.value_at(at)
+  if record.reason is :seed { return seeds.has(id) and record.distance == 0 }
+  any earlier in 0..at {
+    explains(
+      records.key_at(earlier),
+      records.value_at(earlier),
+      id,
+      record.reason,
+      record.distance,
+      limits,
+    )
+  }
+}
+
+// The reason names the source, and a link of that kind which leads from it to `id` within the
+// limits.
+spec fn explains<Id: Key>(
+  source_id: Id,
+  source: Record<Id>,
+  id: Id,
+  reason: Reason<Id>,
+  distance: Int,
+  limits: Limits,
+) -> Bool {
+  match reason {
+    :seed => false
+    :required(from, name) =>
+      from == source_id and distance == source.distance and is_required_as(name, id, source.links)
+    :optional(from, name) => from == source_id
+      and distance == source.distance + 1
+      and any at, link in source.links {
+        link is :optional(named, _) and named == name and reaches(source, at, id, limits)
+      }
+    :one_to_many(from, name) => from == source_id
+      and distance == source.distance + 1
+      and any at, link in source.links {
+        link is :one_to_many(named, _) and named == name and reaches(source, at, id, limits)
+      }
+  }
+}
+
+spec fn is_required_as<Id: Key>(name: Str, id: Id, links: [Link<Id>]) -> Bool {
+  any link in links {
+    link is :required(named, target) and named == name and target == id
+  }
+}
+
 // The steps load every record once, and none of them refers to a record that isn't there yet.
 pub spec fn loads_safely<Id: Key + Copy>(steps: [Step<Id>], records: Map<Id, Record<Id>>) -> Bool {
   are_safe(steps, records) and every id, _ in records { is_loaded(id, steps) }

@@ -9,7 +9,8 @@ import graph
 import ./components
 
 part choosing, loading, ordering, rules
-part proofs/candidates, proofs/choosing, proofs/loading, proofs/ordering, proofs/seeds
+part proofs/candidates, proofs/choosing, proofs/loading, proofs/ordering
+part proofs/reasons, proofs/seeds
 
 // A link from one record to others. Its name, such as a column's, is only handed back to you.
 pub type Link<Id> =
@@ -122,6 +123,7 @@ pub fn extract<Id: Key + Copy + Owned, E>(
   limits: Limits = Limits {},
 ) -> Slice<Id> fails E {
   claim if succeeds { has_true_links(result.records, neighbors) }
+  claim if succeeds { has_true_reasons(result.records, seeds, limits) }
   claim if succeeds { loads_safely(result.loading_order, result.records) }
   claim if succeeds { joins_only_loops(result.loading_order, result.records) }
   claim if succeeds { fills_in_postponed(result.loading_order, result.records) }
@@ -154,7 +156,8 @@ pub fn extract<Id: Key + Copy + Owned, E>(
   var records = Map<Id, Record<Id>>(), cache = Map<Id, List<Link<Id>>>()
   refused_seeds = admit_seeds(edit records, seeds, budget, edit cache, neighbors)
   spec read_for_seeds = cache
-  admit_neighbors(edit records, budget, limits, edit cache, neighbors)
+  proof seeded_reasons_are_true(records, seeds, limits)
+  admit_neighbors(edit records, proof_only(seeds), budget, limits, edit cache, neighbors)
   proof refused_seeds_stay_out(refused_seeds, seeds, records, budget, read_for_seeds, cache)
 
   loading_order = plan_loading(records)
