@@ -13,3 +13,15 @@ pub fn extract_from(
 ) -> Slice<Int> {
   slices.extract(seeds, budget, id => database.get(id) else fail NoSuchRecord {}, limits)
 }
+
+// A live database may give any answer to any call, whatever it said before.
+pub port LiveDatabase {
+  links_of(id: Int) within 5s -> found(List<Link<Int>>) | missing
+}
+
+pub fn extract_live(seeds: [Int], budget: Size, limits: Limits) -> Slice<Int> {
+  slices.extract(seeds, budget, id => {
+    :found(links) = LiveDatabase.links_of(id) else fail NoSuchRecord {}
+    links
+  }, limits)
+}
