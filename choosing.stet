@@ -123,7 +123,7 @@ fn measure_shortfall<Id: Key + Copy + Owned, E>(
 // admits. That's a breadth-first search, so near records get the budget before far ones.
 fn admit_neighbors<Id: Key + Copy + Owned, E>(
   edit records: Records<Id>,
-  seeds: ProofOnly<[Id]>,
+  seeds: [Id],  // Only the claims use these.
   budget: Size,
   limits: Limits,
   edit cache: LinkCache<Id>,

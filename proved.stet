@@ -1,5 +1,5 @@
 // A generic function is proved for the types and closures that it's given. This file gives
-// `extract` every database there could be, with numbers for ids. Users can't import it.
+// `extract` every database there could be, with numbers or Texts for ids. Users can't import it.
 
 import ./slices { Limits, Link, Slice }
 
@@ -16,10 +16,10 @@ pub fn extract_from(
 
 // A live database may give any answer to any call, whatever it said before.
 pub port LiveDatabase {
-  links_of(id: Int) within 5s -> found(List<Link<Int>>) | missing
+  links_of(id: Str) within 5s -> found(List<Link<Text>>) | missing
 }
 
-pub fn extract_live(seeds: [Int], budget: Size, limits: Limits) -> Slice<Int> {
+pub fn extract_live(seeds: [Text], budget: Size, limits: Limits) -> Slice<Text> {
   slices.extract(seeds, budget, id => {
     :found(links) = LiveDatabase.links_of(id) else fail NoSuchRecord {}
     links

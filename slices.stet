@@ -157,7 +157,7 @@ pub fn extract<Id: Key + Copy + Owned, E>(
   refused_seeds = admit_seeds(edit records, seeds, budget, edit cache, neighbors)
   spec read_for_seeds = cache
   proof seeded_reasons_are_true(records, seeds, limits)
-  admit_neighbors(edit records, proof_only(seeds), budget, limits, edit cache, neighbors)
+  admit_neighbors(edit records, seeds, budget, limits, edit cache, neighbors)
   proof refused_seeds_stay_out(refused_seeds, seeds, records, budget, read_for_seeds, cache)
 
   loading_order = plan_loading(records)
