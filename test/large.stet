@@ -60,6 +60,12 @@ fn main() {
   seeded = timed("every record as a seed", everyone.reversed(), size, chain)
   require_equal("the seeds admitted", seeded.records.size, size)
 
+  heavy = timed("a candidate that just fits", [-1], size + 1, id => {
+    if id < 0 { [:optional("chain", 0)] } else { chain(id) }
+  })
+
+  require_equal("the records with the candidate", heavy.records.size, size + 1)
+
   knot = timed("a required ring", [0], size, id => [:required("next", (id + 1) % size)])
   require_equal("the required ring's steps", knot.loading_order.size, 1)
 
