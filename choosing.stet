@@ -31,9 +31,6 @@ fn admit_seeds<Id: Key + Copy + Owned, E>(
 
   var refused = Map<Id, Shortfall>()
   for at, seed in seeds {
-    invariant every earlier in seeds[..at] { records.has(earlier) or refused.has(earlier) }
-    invariant are_seeded(records, seeds)
-
     // The records are just what the admitted seeds need, so the room that's left is the true room.
     invariant are_settled(seeds[..at], records, refused, budget, cache)
 
@@ -150,8 +147,10 @@ fn admit_neighbors<Id: Key + Copy + Owned, E>(
   var tried = Set<Id>(), done: Size = 0
   while done < records.size < budget {
     invariant has_true_reasons(records, seeds, limits)
-    invariant done <= records.size and are_decided(tried, records, budget, limits, cache)
     invariant every at in 0..done { is_followed(records.value_at(at), limits, records, tried) }
+
+    // The slice only grows, so a candidate that was too large at its one try is still too large.
+    invariant done <= records.size and are_decided(tried, records, budget, limits, cache)
 
     distance = records.value_at(done).distance + 1
     candidates = candidates_of(records.key_at(done), records.value_at(done), limits)
@@ -249,10 +248,6 @@ fn candidates_of<Id: Key + Copy + Owned>(
 
   var candidates = List<(Id, Reason<Id>)>(), optional_rank: Size = 0
   for at, link in record.links {
-    invariant every found in candidates {
-      explains(id, record, found.0, found.1, record.distance + 1, limits)
-    }
-
     invariant optional_rank == optional_count(record.links[..at])
     invariant every target: Id {
       every earlier in 0..at {
@@ -273,10 +268,6 @@ fn candidates_of<Id: Key + Copy + Owned>(
         optional_rank += 1
       }
       :one_to_many(name, targets) => for rank, target in targets {
-        invariant every found in candidates {
-          explains(id, record, found.0, found.1, record.distance + 1, limits)
-        }
-
         invariant before.is_prefix_of(candidates)
         invariant every other in targets[..rank] {
           any found in candidates { found.0 == other }
@@ -336,11 +327,12 @@ fn find_bundle<Id: Key + Copy + Owned, E>(
   var bundle = Map<Id, Reason<Id>>(), done: Size = 0
   bundle[candidate] = reason
   while done < bundle.size <= room {
-    invariant bundle.has(candidate) and done <= bundle.size
     invariant keeps_entries(old cache, cache) and are_needed(bundle, [candidate], cache)
-    invariant is_explained(bundle, candidate, old reason, cache)
     invariant bundle.size > room
       or every i in 0..done { is_covered(bundle.key_at(i), bundle, records, cache) }
+
+    // Each record's reason names one that's ahead of it in the queue.
+    invariant is_explained(bundle, candidate, old reason, cache)
 
     id = copy bundle.key_at(done)
     spec cache_before = cache
@@ -384,10 +376,7 @@ fn add_required<Id: Key + Copy + Owned>(
     (old bundle).has(other) or (is_required(other, links) and not records.has(other))
   }
 
-  for at, link in links {
-    invariant keeps_keys(old bundle, bundle) and are_met(links[..at], bundle, records)
-    invariant adds_requirements(old bundle, bundle, id, links)
-
+  for link in links {
     if link is :required(name, target) and not records.has(target) and not bundle.has(target) {
       bundle[target] = :required(id, name)
       if bundle.size > room { return }
@@ -415,7 +404,6 @@ fn admit<Id: Key + Copy + Owned>(
   for at in 0..bundle.size {
     invariant every _, record in records { are_met(record.links, bundle, old records) }
     invariant keeps_records(old records, records) and records.size == old records.size + at
-    invariant ends_with(records, old records.size, bundle, distance)
     invariant every earlier in 0..at { records.has(bundle.key_at(earlier)) }
     invariant every later in at..bundle.size { not records.has(bundle.key_at(later)) }
 

@@ -156,7 +156,6 @@ pub fn extract<Id: Key + Copy + Owned, E>(
   var records = Map<Id, Record<Id>>(), cache = Map<Id, List<Link<Id>>>()
   refused_seeds = admit_seeds(edit records, seeds, budget, edit cache, neighbors)
   spec read_for_seeds = cache
-  proof seeded_reasons_are_true(records, seeds, limits)
   admit_neighbors(edit records, seeds, budget, limits, edit cache, neighbors)
   proof refused_seeds_stay_out(refused_seeds, seeds, records, budget, read_for_seeds, cache)
 

@@ -48,13 +48,11 @@ proof fn misfit_is_too_large<Id: Key + Copy>(
   require room == budget - records.size or (limits.required is some(most) and room == most + 1)
   claim is_too_large(id, records, budget, limits, cache)
 
-  prove need_more_than(room, [id], cache)
   prove every ids: List<Id> {
     if has_all(ids, records.keys() + [id]) and is_closed(ids, cache) {
       ids.size > records.size + room
     }
   } by {
-    prove ids.has(id)
     pigeonhole(records.keys(), other => other, ids.filter(other => records.has(other)))
   }
 }

@@ -132,11 +132,6 @@ proof fn bundle_is_added<Id: Key + Copy>(
   require keeps_records(before, after), after.size == before.size + bundle.size
   require ends_with(after, before.size, bundle, distance)
   claim adds_bundle(before, after, candidate, reason, distance)
-
-  prove every at in 0..bundle.size {
-    after.key_at(before.size + at) == bundle.key_at(at)
-      and cache.get(bundle.key_at(at)) == after.value_at(before.size + at).links
-  }
 }
 
 proof fn stay_seeded<Id: Key + Copy>(
@@ -148,15 +143,6 @@ proof fn stay_seeded<Id: Key + Copy>(
   require are_seeded(before, seeds), seeds.has(seed)
   require identical(before, after) or marks_seed(before, after, seed)
   claim are_seeded(after, seeds)
-}
-
-proof fn seeded_reasons_are_true<Id: Key + Copy>(
-  records: Records<Id>,
-  seeds: [Id],
-  limits: Limits,
-) {
-  require are_seeded(records, seeds)
-  claim has_true_reasons(records, seeds, limits)
 }
 
 proof fn reasons_stay_true<Id: Key + Copy>(
