@@ -38,7 +38,7 @@ insert ann []
 set lead_id of sales to bo
 ```
 
-An id can be of any type that can be a Map's key. demo/main.stet uses a table and a key, and also shows reasons, a refused seed and a loop of required links.
+An id can be of any type that can be a Map's key and owns its data, such as Text but not Str. demo/main.stet uses a table and a key, and also shows reasons, a refused seed and a loop of required links.
 
 ## How records are chosen
 The budget is a number of records. The seeds are tried first, in order. Then come the targets of optional and one-to-many links, nearest first, in the order that your function lists them. Each candidate is admitted with all that it requires, or else passed over.
@@ -61,8 +61,9 @@ A record's *distance* is the number of optional and one-to-many links that led t
 
 ## What it costs
 Your function is called at most once for each record. A slice of 200,000 records takes about half a second, apart from those calls. What doesn't fit costs more:
+- While any room is left, every candidate is read in case it fits. So a budget of 10 can still read a million children, if each needs two records and there's room for one. Set `fan_out` to bound that.
 - A candidate's requirements are read until they outgrow the room that's left. Many such candidates take time in proportion to their number times the budget, unless you set `required`. Then each costs at most one pass over its own links, and over those of `required` other records.
-- A refused seed's requirements are read to their end, to find its size. To stop that, have your function fail.
+- A refused seed's requirements are read to their end, to find its size. To stop that, have your function fail. Each refused seed is measured separately, so the time is their number times their size: about 12 s if all 20,000 records of a chain are seeds.
 
 ## What's proved
 These hold for every slice that's returned, whatever the seeds, budget, limits and links. They're the claims of `extract`, whose terms are in rules.stet.
@@ -71,6 +72,7 @@ The records:
 - No record lacks one that it requires.
 - The slice has no more records than the budget.
 - Every seed is either in the slice or among the refused seeds, and never both.
+- Each record's reason is true: it's a seed, or the named link of an earlier record leads to it, within the depth and fan-out. Its distance is right for that path.
 
 The loading order:
 - It loads each record of the slice exactly once, and no step refers to a record that isn't there yet.
@@ -83,20 +85,22 @@ If your function changes nothing and uses no ports:
 - Each record's `links` are the ones that your function gives.
 - A seed that fits is never refused. One is refused only if it and the seeds admitted before it, with all that they require, are more than the budget.
 - A refused seed's `size`, `missing` and `room` are exact.
+- A target within the depth and fan-out is left out only if it wouldn't fit in the finished slice, or requires more than `required` records in all.
 
 ### Where the proofs stop
-- They're made with Ints for ids (proved.stet), and with the demo's records. Other types of id run the same code.
-- They don't say that `extract` returns. It won't if a seed requires an endless chain and your function never fails.
-- They would still hold if no optional or one-to-many link were ever followed.
+- They're made for any fixed database with Ints for ids, for any live one with Texts (both in proved.stet), and for the demo's records. Other types of id run the same code.
+- They don't say that `extract` returns, or that it never panics. It won't return if a seed requires an endless chain and your function never fails.
+- They would still hold if `required` were ignored, or if it also counted records that are already in the slice.
 
 ### What's only tested
 On examples, and on generated databases against plain models and a pretend database:
-- Which candidates are admitted: each gets one try, nearest first, and comes in if it fits the budget and the limits.
-- Each record's reason and distance are right.
-- Your function is called at most once for each record.
+- Each candidate gets one try, nearest first, and `required` limits just the new records that it brings.
+- Every seed in the slice has the reason `:seed`.
+- Your function is called at most once for each record, and never for one beyond the depth and fan-out.
 - A link is postponed only if it's on a loop, and fill-ins come after all the loads.
 
 On examples alone:
 - Your function's failure reaches you.
 - A candidate is read no further than `required` and the room that's left allow.
-- Large slices, and many candidates that `required` rules out, don't take quadratic time (test/large.stet).
+- The shapes in test/large.stet don't take quadratic time. Those under "What it costs" can, even with `required` set if many candidates lead to one record with very many links.
+- The example above runs in another project, which doesn't have to repeat these proofs (test/importer.sh).

@@ -146,7 +146,7 @@ pub fn extract<Id: Key + Copy + Owned, E>(
     }
   }
 
-  // A candidate that fits is never left out.
+  // A candidate that fits is never left out, unless all that it requires is over the limit.
   claim if succeeds {
     any known: Map<Id, List<Link<Id>>> {
       is_true_cache(known, neighbors) and skips_only_misfits(result.records, budget, limits, known)
