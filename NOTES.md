@@ -1,19 +1,7 @@
 # Notes
 
 ## Open questions
-- **What is a slice's size?** SPEC.md doesn't say. It's the number of records, and not their bytes.
-- **What does a limit on required links mean,** when a record may never lack one? It's the most
-  records that a candidate may bring with it, and a candidate that needs more is left out whole. It
-  doesn't apply to seeds, which only have to fit the budget.
-- **Should a candidate that was over that limit get another try?** It doesn't, even if a later link
-  leads to it when it needs fewer new records. A try for each link would keep more optional links.
-- **Should there be a limit on reads?** There's none, since any candidate might fit. With no
-  `fan_out`, a budget of 10 can read a million children to fill its last place. A limit would
-  sometimes leave out a candidate that fits.
-- **Does a refused seed's size have to be exact?** It is, so all that the seed requires is read, and
-  many refused seeds on one long chain take quadratic time. "At least N" would bound both.
-- **Should an earlier seed crowd out later ones?** It does, so a larger budget can refuse a seed that
-  a smaller one admitted. The alternative is to try the smallest first.
+None.
 
 ## Rules that must always hold
 1. No record in my slice lacks a record that it requires.
@@ -25,14 +13,29 @@
 5. When loading ends, every optional link between two records of my slice is in place.
 6. Each record's reason is true, and leads back to one of my seeds within my limits.
 7. A record within my depth and fan-out is left out only if it's too large for my budget, or was
-   over my limit on required records when it was tried.
+   over my limit on required records when it was tried, or each link that leads to it is listed as
+   given up.
+8. With a patience set, no one-to-many link has more of its targets tried and passed over in a row
+   than my patience, however many it lists.
+9. If my patience stops a link early, I'm told which link, and I'm never told so of a link that it
+   didn't stop.
+10. If no link is listed as given up, my slice is just the one that I'd get with patience off.
 
 ## Other rules
+- Size is a count of records.
+- The `required` limit is the most new records that a candidate may bring with it. Seeds are exempt.
+- Seeds are tried in the order given, which is the user's order of importance. So a larger budget
+  can refuse a seed that a smaller one admitted.
+- A refused seed's size is exact, whatever it costs to find.
 - A seed that's given twice counts once. A seed that an earlier one requires has the reason `:seed`.
 - A record is tried as a candidate only once. One that's passed over for the `required` limit can
   still come in later, as a requirement of another.
 - A fan-out counts the targets as they're listed, including those that are already in the slice or
   don't fit.
+- Two one-to-many links of one record count their misses apart even if they have the same name. If
+  both are given up, that record and name are listed twice.
+- A link that was given up stays listed, even if other links then bring in the rest of its targets
+  or fill the slice.
 - An optional link is kept whenever its target is in the slice, even if a limit stopped the search
   from following it.
 - A record that requires itself is a loop of one, and gets a `:load_together` step.
