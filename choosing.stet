@@ -8,6 +8,9 @@ type Records<Id: Key> = Map<Id, Record<Id>>
 // What the neighbor function has said so far, even of records that were then left out.
 type LinkCache<Id: Key> = Map<Id, List<Link<Id>>>
 
+// An optional or one-to-many link to follow, with those of its targets that are within the limits.
+data Lead<Id> { reason: Reason<Id>, candidates: List<Id> }
+
 // Returns the seeds that didn't fit.
 fn admit_seeds<Id: Key + Copy + Owned, E>(
   edit records: Records<Id>,
@@ -144,50 +147,50 @@ fn admit_neighbors<Id: Key + Copy + Owned, E>(
 
   claim if succeeds { skips_only_misfits(records, budget, limits, cache) }
 
-  var tried = Set<Id>(), done: Size = 0
+  var passed_over = Set<Id>(), done: Size = 0
   while done < records.size < budget {
     invariant has_true_reasons(records, seeds, limits)
-    invariant every at in 0..done { is_followed(records.value_at(at), limits, records, tried) }
+    invariant records.size == budget or every at in 0..done {
+      is_followed(records.value_at(at), limits, records, passed_over)
+    }
 
     // The slice only grows, so a candidate that was too large at its one try is still too large.
-    invariant done <= records.size and are_decided(tried, records, budget, limits, cache)
+    invariant done <= records.size and are_decided(passed_over, records, budget, limits, cache)
 
     distance = records.value_at(done).distance + 1
-    candidates = candidates_of(records.key_at(done), records.value_at(done), limits)
-    spec earlier = records
-    spec tried_earlier = tried
-    for at, (candidate, reason) in candidates {
-      invariant is_cached(records, cache) and keeps_entries(old cache, cache)
-      invariant if is_faithful(old records, old cache, neighbors) {
-        is_faithful(records, cache, neighbors)
-      }
-
-      invariant has_true_reasons(records, seeds, limits)
-      invariant keeps_records(earlier, records) and tried.has_all(tried_earlier)
-      invariant are_decided(tried, records, budget, limits, cache)
-      invariant every other in candidates[..at] { records.has(other.0) or tried.has(other.0) }
-
-      spec tried_before = tried
-      spec records_before = records
-      spec cache_before = cache
-      if records.has(candidate) or not tried.add(candidate) { continue }
-      admit_candidate(
-        edit records,
-        candidate,
-        reason,
-        distance,
-        budget,
-        limits,
-        edit cache,
-        neighbors,
-      )
-      proof reasons_stay_true(
-        records_before, records, done, candidate, reason, distance, seeds, limits,
-      )
-      proof stay_decided(tried_before, records_before, records, budget, limits, cache_before, cache)
+    for lead in leads_of(records.key_at(done), records.value_at(done), limits) {
+      follow(edit records, edit passed_over, lead, distance, budget, limits, edit cache, neighbors)
     }
 
     done += 1
+  }
+}
+
+// Tries those of one link's candidates that are new, until the slice is full.
+fn follow<Id: Key + Copy + Owned, E>(
+  edit records: Records<Id>,
+  edit passed_over: Set<Id>,
+  lead: Lead<Id>,
+  distance: Size,
+  budget: Size,
+  limits: Limits,
+  edit cache: LinkCache<Id>,
+  neighbors: fn(Id) -> List<Link<Id>> fails E,
+) fails E {
+  for candidate in lead.candidates {
+    if records.size == budget { break }
+    if records.has(candidate) or passed_over.has(candidate) { continue }
+    admit_candidate(
+      edit records,
+      candidate,
+      lead.reason,
+      distance,
+      budget,
+      limits,
+      edit cache,
+      neighbors,
+    )
+    if not records.has(candidate) { passed_over.add(candidate) }
   }
 }
 
@@ -230,56 +233,39 @@ fn admit_candidate<Id: Key + Copy + Owned, E>(
   }
 }
 
-// The targets of a record's optional and one-to-many links that are within the limits, in order.
-fn candidates_of<Id: Key + Copy + Owned>(
-  id: Id,
-  record: Record<Id>,
-  limits: Limits,
-) -> List<(Id, Reason<Id>)> {
-  claim every found in result {
-    explains(id, record, found.0, found.1, record.distance + 1, limits)
+// A record's optional and one-to-many links, in order, cut down to their depth and fan-out.
+fn leads_of<Id: Key + Copy + Owned>(id: Id, record: Record<Id>, limits: Limits) -> List<Lead<Id>> {
+  claim every lead in result {
+    every candidate in lead.candidates {
+      explains(id, record, candidate, lead.reason, record.distance + 1, limits)
+    }
   }
 
   claim every target: Id {
     if is_candidate(target, record, limits) {
-      any found in result { found.0 == target }
+      any lead in result { lead.candidates.has(target) }
     }
   }
 
-  var candidates = List<(Id, Reason<Id>)>(), optional_rank: Size = 0
-  for at, link in record.links {
-    invariant optional_rank == optional_count(record.links[..at])
-    invariant every target: Id {
-      every earlier in 0..at {
-        if reaches(record, earlier, target, limits) {
-          any found in candidates { found.0 == target }
-        }
-      }
-    }
-
-    spec before = candidates
+  var leads = List<Lead<Id>>(), optional_rank: Size = 0
+  for link in record.links {
     match link {
       :required(_, _) => {}
       :optional(name, target) => {
         if limits.optional.allows(record.distance, optional_rank) {
-          candidates.push((target, :optional(id, name)))
+          leads.push(Lead { reason: :optional(id, name), candidates: [target] })
         }
 
         optional_rank += 1
       }
-      :one_to_many(name, targets) => for rank, target in targets {
-        invariant before.is_prefix_of(candidates)
-        invariant every other in targets[..rank] {
-          any found in candidates { found.0 == other }
-        }
-
-        if not limits.one_to_many.allows(record.distance, rank) { break }
-        candidates.push((target, :one_to_many(id, name)))
+      :one_to_many(name, targets) => if is_under(record.distance, limits.one_to_many.depth) {
+        candidates = targets.first_items(limits.one_to_many.fan_out else targets.size)
+        leads.push(Lead { reason: :one_to_many(id, name), candidates })
       }
     }
   }
 
-  candidates
+  leads
 }
 
 // The most records that a candidate may add, itself included, when the budget has this much room.
