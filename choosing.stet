@@ -121,6 +121,7 @@ fn measure_shortfall<Id: Key + Copy + Owned, E>(
 
 // Follows the optional and one-to-many links of each record in turn, including those that it
 // admits. That's a breadth-first search, so near records get the budget before far ones.
+// Returns the links that were given up.
 fn admit_neighbors<Id: Key + Copy + Owned, E>(
   edit records: Records<Id>,
   seeds: [Id],  // Only the claims use these.
@@ -128,7 +129,7 @@ fn admit_neighbors<Id: Key + Copy + Owned, E>(
   limits: Limits,
   edit cache: LinkCache<Id>,
   neighbors: fn(Id) -> List<Link<Id>> fails E,
-) fails E {
+) -> List<GivenUpLink<Id>> fails E {
   proved require records.size <= budget and is_complete(records) and is_cached(records, cache)
   proved require has_true_reasons(records, seeds, limits)
   claim if succeeds { has_true_reasons(records, seeds, limits) }
@@ -147,7 +148,7 @@ fn admit_neighbors<Id: Key + Copy + Owned, E>(
 
   claim if succeeds { skips_only_misfits(records, budget, limits, cache) }
 
-  var passed_over = Set<Id>(), done: Size = 0
+  var passed_over = Set<Id>(), given_up = List<GivenUpLink<Id>>(), done: Size = 0
   while done < records.size < budget {
     invariant has_true_reasons(records, seeds, limits)
     invariant records.size == budget or every at in 0..done {
@@ -159,14 +160,27 @@ fn admit_neighbors<Id: Key + Copy + Owned, E>(
 
     distance = records.value_at(done).distance + 1
     for lead in leads_of(records.key_at(done), records.value_at(done), limits) {
-      follow(edit records, edit passed_over, lead, distance, budget, limits, edit cache, neighbors)
+      stopped = follow(
+        edit records,
+        edit passed_over,
+        lead,
+        distance,
+        budget,
+        limits,
+        edit cache,
+        neighbors,
+      )
+      if stopped is some(link) { given_up.push(link) }
     }
 
     done += 1
   }
+
+  given_up
 }
 
-// Tries those of one link's candidates that are new, until the slice is full.
+// Tries those of one link's candidates that are new, until the slice is full. Returns the link if
+// it's given up before then.
 fn follow<Id: Key + Copy + Owned, E>(
   edit records: Records<Id>,
   edit passed_over: Set<Id>,
@@ -176,10 +190,15 @@ fn follow<Id: Key + Copy + Owned, E>(
   limits: Limits,
   edit cache: LinkCache<Id>,
   neighbors: fn(Id) -> List<Link<Id>> fails E,
-) fails E {
+) -> GivenUpLink<Id>? fails E {
+  var misses: Size = 0
   for candidate in lead.candidates {
     if records.size == budget { break }
     if records.has(candidate) or passed_over.has(candidate) { continue }
+    if lead.reason is :one_to_many(from, name) and not is_under(misses, limits.patience) {
+      return GivenUpLink { from, name }
+    }
+
     admit_candidate(
       edit records,
       candidate,
@@ -190,8 +209,15 @@ fn follow<Id: Key + Copy + Owned, E>(
       edit cache,
       neighbors,
     )
-    if not records.has(candidate) { passed_over.add(candidate) }
+    if records.has(candidate) {
+      misses = 0
+    } else {
+      passed_over.add(candidate)
+      misses += 1
+    }
   }
+
+  none
 }
 
 // Admits a candidate with all that it requires, unless that's too much.

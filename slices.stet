@@ -28,6 +28,9 @@ pub data Limits {
   required: Size? = none,
   optional: Reach = Reach {},
   one_to_many: Reach = Reach {},
+  // Give up a one-to-many link once this many of its targets in a row have been tried and passed
+  // over. Otherwise a whole table might be read in search of one record that fits.
+  patience: Size? = 100,
 }
 
 pub data Reach {
@@ -70,6 +73,9 @@ Shortfall is Shown {
   }
 }
 
+// A one-to-many link that had targets left to try when the patience ran out.
+pub data GivenUpLink<Id> { from: Id, name: Text }
+
 // One optional link.
 pub data Reference<Id> { from: Id, name: Text, to: Id }
 
@@ -109,11 +115,13 @@ pub type Slice<Id: Key> {
   pub readonly loading_order: List<Step<Id>>,
   // The optional links that stay empty for good, since their targets aren't in the slice.
   pub readonly dropped_links: List<Reference<Id>>,
+  // In the order that they were given up. If there are none, patience made no difference.
+  pub readonly given_up_links: List<GivenUpLink<Id>>,
 }
 
 // Returns a slice of at most `budget` records. The seeds are tried first, in order, and then the
 // targets of optional and one-to-many links, nearest first. Each candidate is admitted with all
-// that it requires, or not at all.
+// that it requires, or not at all. A one-to-many link is given up if it outlasts `limits.patience`.
 //
 // `neighbors` is called at most once for each record. If it fails, so does this call.
 pub fn extract<Id: Key + Copy + Owned, E>(
@@ -156,10 +164,10 @@ pub fn extract<Id: Key + Copy + Owned, E>(
   var records = Map<Id, Record<Id>>(), cache = Map<Id, List<Link<Id>>>()
   refused_seeds = admit_seeds(edit records, seeds, budget, edit cache, neighbors)
   spec read_for_seeds = cache
-  admit_neighbors(edit records, seeds, budget, limits, edit cache, neighbors)
+  given_up_links = admit_neighbors(edit records, seeds, budget, limits, edit cache, neighbors)
   proof refused_seeds_stay_out(refused_seeds, seeds, records, budget, read_for_seeds, cache)
 
   loading_order = plan_loading(records)
   dropped_links = dropped_links_of(records)
-  Slice { records, refused_seeds, loading_order, dropped_links }
+  Slice { records, refused_seeds, loading_order, dropped_links, given_up_links }
 }

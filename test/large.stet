@@ -42,7 +42,7 @@ fn pass_over_many(shape: Str, beyond: fn(Int) -> List<Link<Int>>) {
       if id < -1 { return [:required("needs", 0)] }
       [:one_to_many("candidates", List.filled_by(20_000, rank => -2 - rank))]
     },
-    Limits { required: 3 },
+    Limits { required: 3, patience: none },
   )
 
   require_equal("the records with {shape}", slice.records.size, 1)

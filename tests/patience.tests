@@ -1,0 +1,117 @@
+// Examples of when a one-to-many link is given up. The only seed is always H.
+
+import slices { Limits, Link, Reach, Slice }
+
+// A slice, and the ids that the neighbor function was asked about.
+data Run { slice: Slice<Text>, asked: List<Text> }
+
+fn run(budget: Size, limits: Limits, links_of: fn(Text) -> List<Link<Text>>) -> Run {
+  var asked = List<Text>()
+  slice = slices.extract<Text>(["H"], budget, id => {
+    asked.push(id)
+    links_of(id)
+  }, limits)
+
+  Run { slice, asked }
+}
+
+// The records, and then each link that was given up.
+fn Run.outline(self) -> Text {
+  given_up = @slice.given_up_links.map(link => ", gave up {link.from}.{link.name}")
+  @slice.records.keys().join(" ") + given_up.join("")
+}
+
+// H's "lines" are c1, c2 and so on. Each requires H and a record of its own, p1, p2 and so on.
+fn with_lines(count: Size, budget: Size, limits: Limits = Limits {}) -> Run {
+  run(budget, limits, id => {
+    if id == "H" {
+      return [:one_to_many("lines", List.filled_by(count, at => "c{at + 1}"))]
+    }
+
+    number = id.strip_prefix("c") else return []
+    [:required("head", "H"), :required("product", "p{number}")]
+  })
+}
+
+const four_lines = "H c1 p1 c2 p2 c3 p3 c4 p4"
+
+test "by default, only a hundred children are read to fill the last place" {
+  found = with_lines(100_000, 10)
+  expect found.outline() == "{four_lines}, gave up H.lines"
+  expect found.asked == found.slice.records.keys() + List.filled_by(100, at => "c{at + 5}")
+}
+
+test "with patience off, every child is read" {
+  found = with_lines(100_000, 10, Limits { patience: none })
+  expect found.outline() == four_lines
+  expect found.asked.size == 100_005
+}
+
+test "a link that fills the slice isn't given up" {
+  found = with_lines(100_000, 11)
+  expect found.outline() == "{four_lines} c5 p5"
+  expect found.asked.size == 11
+}
+
+test "a link is given up only if it has a target left to try" {
+  expect with_lines(104, 10).outline() == four_lines
+  expect with_lines(105, 10).outline() == "{four_lines}, gave up H.lines"
+  expect with_lines(each(104, 105), 10).asked.size == 109
+}
+
+fn many(name: Str, targets: Str) -> Link<Text> {
+  :one_to_many(name, targets.words().map(target => "{target}"))
+}
+
+// H has these links. Each b is passed over when it's tried, and each s has no links.
+fn with_links(
+  links: [Link<Text>],
+  patience: Size,
+  reach: Reach = Reach {},
+  budget: Size = 10,
+) -> Run {
+  run(budget, Limits { required: 0, one_to_many: reach, patience }, id => {
+    if id == "H" { return links }
+    if id.starts_with("b") { [:required("part", "part of {id}")] } else { [] }
+  })
+}
+
+test "a target that's admitted sets the count back to 0" {
+  found = with_links([many("a", "b1 s1 b2 s2 b3 b4 s3")], 2)
+  expect found.outline() == "H s1 s2, gave up H.a"
+  expect not found.asked.has("s3")
+}
+
+test "a target that's in the slice, or has had its try, leaves the count alone" {
+  expect with_links([many("a", "b1 b1 H s1")], 2).outline() == "H s1"
+  expect with_links([many("a", "b1 H b2 s1")], 2).outline() == "H, gave up H.a"
+  expect with_links([many("a", "b1 b2 H b1")], 2).outline() == "H"
+  expect with_links([many("a", "b1 b1 b2 s1")], 2).outline() == "H, gave up H.a"
+}
+
+test "another link can bring in what a link that was given up didn't try" {
+  found = with_links([many("a", "b1 b2 s1"), many("z", "b3 s1")], 2)
+  expect found.outline() == "H s1, gave up H.a"
+  expect found.slice.records["s1"].reason == :one_to_many("H", "z")
+}
+
+test "a link isn't given up for targets beyond its fan-out or depth" {
+  expect with_links([many("a", "b1 b2 s1")], 2, Reach { fan_out: 2 }).outline() == "H"
+  expect with_links([many("a", "s1")], 0, Reach { depth: 0 }).outline() == "H"
+}
+
+test "a patience of 0 tries no one-to-many target, and every optional one" {
+  found = with_links([many("a", "s1"), :optional("x", "b1"), :optional("y", "s2")], 0)
+  expect found.outline() == "H s2, gave up H.a"
+  expect not found.asked.has("s1")
+}
+
+test "a link is given up before the slice is full, but not after" {
+  found = with_links([many("a", "s1"), :optional("x", "s2"), many("z", "s3")], 0, budget: 2)
+  expect found.outline() == "H s2, gave up H.a"
+}
+
+test "links count apart and are listed in order, even if they share a name" {
+  links = [many("z", "b1 s1"), many("z", "s2"), many("a", "b2 s1"), many("z", "b3 s1")]
+  expect with_links(links, 1).outline() == "H s2, gave up H.z, gave up H.a, gave up H.z"
+}
