@@ -1,7 +1,7 @@
 // Checks which records are chosen, against the rules in NOTES.md and against a plain model.
 
-import slices { Reach, Shortfall, Slice }
-import ./worlds { Sketch, World, random_world }
+import slices { GivenUpLink, Limits, Link, Reach, Shortfall, Slice }
+import ./worlds { Sketch, World, crowded_world, random_world }
 
 test "a small world's slice keeps the rules" (sketch: Sketch) { check(sketch.world()) }
 
@@ -9,7 +9,30 @@ test "a larger world's slice keeps the rules" {
   for seed in 0..1000 { check(random_world(u64(seed))) }
 }
 
+test "a slice of long one-to-many links keeps the rules" {
+  for seed in 0..300 { check(crowded_world(u64(seed))) }
+}
+
+// Checks the world with patience off, and with each patience that's small enough to matter.
 fn check(world: World) {
+  patient = checked_slice(with_patience(world, none))
+  for patience in 0..=3 {
+    slice = checked_slice(with_patience(world, patience))
+    if slice.given_up_links.is_empty() { expect_same(slice, patient) }
+  }
+}
+
+fn with_patience(world: World, patience: Size?) -> World {
+  World { ..world, limits: Limits { ..world.limits, patience } }
+}
+
+fn expect_same(a: Slice<Int>, b: Slice<Int>) {
+  expect a.records == b.records and a.records.keys() == b.records.keys()
+  expect a.refused_seeds == b.refused_seeds and a.refused_seeds.keys() == b.refused_seeds.keys()
+  expect a.loading_order == b.loading_order and a.dropped_links == b.dropped_links
+}
+
+fn checked_slice(world: World) -> Slice<Int> {
   var asked = List<Int>()
   slice = slices.extract(world.seeds, world.budget, id => {
     asked.push(id)
@@ -24,14 +47,16 @@ fn check(world: World) {
   }
 
   check_seeds(world, slice)
-  check_candidates(world, slice)
+  tried = check_candidates(world, slice)
   check_nothing_is_missed(world, slice)
-  check_reads(world, slice, asked)
+  check_reads(world, tried, asked)
+  slice
 }
 
-// Only the seeds, the targets in reach and what those require are read, and none of them twice.
-fn check_reads(world: World, slice: Slice<Int>, asked: [Int]) {
-  starts = world.seeds + slice.records.keys().flat_map(id => targets_in_reach(world, slice, id))
+// Only the seeds, the targets that are tried and what those require are read, and none twice.
+fn check_reads(world: World, tried: Set<Int>, asked: [Int]) {
+  starts = world.seeds + tried.keys()
+  expect starts.all(id => asked.has(id))
   allowed = Set.of(starts.flat_map(id => world.bundle(id).keys()))
   expect asked.all(id => allowed.has(id))
   expect Set.of(asked).size == asked.size
@@ -56,27 +81,51 @@ fn check_seeds(world: World, slice: Slice<Int>) {
   expect world.seeds.all(seed => slice.records.has(seed) != refused.has(seed))
 }
 
-// The model starts from what the seeds brought, and gives each target in reach one try.
-fn check_candidates(world: World, slice: Slice<Int>) {
+// The model starts from what the seeds brought, and gives each target in reach one try, unless its
+// link is given up. Returns the targets that it tried.
+fn check_candidates(world: World, slice: Slice<Int>) -> Set<Int> {
   var admitted = Set.of(slice.records.filter((_, record) => record.distance == 0).keys())
-  candidates = Set.of(slice.records.keys().flat_map(id => targets_in_reach(world, slice, id)))
-  for candidate in candidates {
-    missing = world.bundle(candidate).difference(admitted)
-    if world.limits.required is some(most) and missing.size - 1 > most { continue }
-    if admitted.size + missing.size <= world.budget { admitted.add_all(missing) }
+  var tried = Set<Int>(), given_up = List<GivenUpLink<Int>>()
+  for from, _ in slice.records {
+    for link in world.links[from] {
+      var fits = List<Bool>()  // How each try through this link ended.
+      for target in targets_in_reach(world, slice, from, link) {
+        if admitted.size == world.budget or admitted.has(target) or tried.has(target) { continue }
+        if link is :one_to_many(name, _) and ends_in_misses(fits, world.limits.patience) {
+          given_up.push(GivenUpLink { from, name })
+          break
+        }
+
+        tried.add(target)
+        fits.push(try_to_admit(world, target, edit admitted))
+      }
+    }
   }
 
   expect Set.of(slice.records.keys()) == admitted
+  expect slice.given_up_links == given_up
+  tried
 }
 
-fn targets_in_reach(world: World, slice: Slice<Int>, id: Int) -> List<Int> {
-  optional = optional_in_reach(world, slice, id)
-  world.links[id].flat_map(link => match link {
-    :optional(name, target) if optional.has((name, target)) => [target]
+fn ends_in_misses(fits: [Bool], patience: Size?) -> Bool {
+  patience is some(count) and fits.last_items(count) == List.filled(count, false)
+}
+
+fn try_to_admit(world: World, candidate: Int, edit admitted: Set<Int>) -> Bool {
+  missing = world.bundle(candidate).difference(admitted)
+  if world.limits.required is some(most) and missing.size - 1 > most { return false }
+  if admitted.size + missing.size > world.budget { return false }
+  admitted.add_all(missing)
+  true
+}
+
+fn targets_in_reach(world: World, slice: Slice<Int>, id: Int, link: Link<Int>) -> List<Int> {
+  match link {
+    :optional(name, target) if optional_in_reach(world, slice, id).has((name, target)) => [target]
     :one_to_many(_, targets) =>
       in_reach(targets, world.limits.one_to_many, slice.records[id].distance)
-    else => List<Int>()
-  })
+    else => []
+  }
 }
 
 fn check_reason(world: World, slice: Slice<Int>, id: Int) {
@@ -102,12 +151,16 @@ fn check_reason(world: World, slice: Slice<Int>, id: Int) {
   }
 }
 
-// A target that's within the limits is left out only if it's too large. Without a limit on required
-// records, it's either too large or as near as its nearest link makes it.
+// A target that's within the limits, by a link that wasn't given up, is left out only if it's too
+// large. Without a limit on required records, it's either too large or as near as its nearest such
+// link makes it.
 fn check_nothing_is_missed(world: World, slice: Slice<Int>) {
   included = Set.of(slice.records.keys())
   for id, record in slice.records {
-    for (_, target) in optional_in_reach(world, slice, id) + many_in_reach(world, slice, id) {
+    many = many_in_reach(world, slice, id)
+      .filter(((name, _)) => not slice.given_up_links.has(GivenUpLink { from: id, name }))
+
+    for (_, target) in optional_in_reach(world, slice, id) + many {
       bundle = world.bundle(target)
       if world.limits.required is some(most) and bundle.size - 1 > most { continue }
       if included.has(target) {

@@ -115,3 +115,16 @@ test "links count apart and are listed in order, even if they share a name" {
   links = [many("z", "b1 s1"), many("z", "s2"), many("a", "b2 s1"), many("z", "b3 s1")]
   expect with_links(links, 1).outline() == "H s2, gave up H.z, gave up H.a, gave up H.z"
 }
+
+// This uses no model. A b that was read has been tried and passed over.
+test "no order of eight targets has more misses in a row than the patience, or stops unlisted" {
+  patience = each(0..=8)
+  for shape in 0..256 {
+    targets = List.filled_by(8, at => if ((shape >> at) & 1) == 1 { "b{at}" } else { "s{at}" })
+    found = with_links([:one_to_many("a", targets)], patience)
+    tries = found.asked[1..].map(id => "{id.first_bytes(1)}").join("")
+    expect not tries.contains("b".repeat(patience + 1))
+    expect found.slice.given_up_links.is_empty() == (tries.size == 8)
+    expect tries.size == 8 or tries.ends_with("b".repeat(patience))
+  }
+}

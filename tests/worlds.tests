@@ -50,6 +50,18 @@ pub fn random_world(seed: u64) -> World {
   World { links, seeds, budget: rng.below(size + 5), limits: limits_of(limits) }
 }
 
+// A random world in which each record also has a long one-to-many link, for long runs of misses.
+pub fn crowded_world(seed: u64) -> World {
+  var world = random_world(seed), rng = random.new(~seed)
+  size = world.links.size
+  for edit links in world.links {
+    targets = List.filled_by(rng.below(12), _ => rng.below(size))
+    links.insert(rng.below(links.size + 1), :one_to_many("crowd", targets))
+  }
+
+  world
+}
+
 fn limits_of(limits: [Size?]) -> Limits {
   Limits {
     required: limits[0],
