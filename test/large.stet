@@ -48,6 +48,22 @@ fn pass_over_many(shape: Str, beyond: fn(Int) -> List<Link<Int>>) {
   require_equal("the records with {shape}", slice.records.size, 1)
 }
 
+// Each of a million children needs a record of its own, so none fits the last place.
+fn fill_last_place() {
+  var calls = 0
+  slice = timed("a million children that don't fit", [0], 10, id => {
+    calls += 1
+    if id == 0 {
+      return [:one_to_many("lines", List.filled_by(1_000_000, rank => rank + 1))]
+    }
+
+    if id > 0 { [:required("head", 0), :required("product", -id)] } else { [] }
+  })
+
+  require_equal("the calls for a million children", calls, 109)
+  require_equal("the parent's links given up", slice.given_up_links.size, 1)
+}
+
 fn main() {
   everyone = List.filled_by(size, id => id)
 
@@ -92,6 +108,17 @@ fn main() {
 
   require_equal("the web's records", web.records.size, size)
 
+  impatient = timed(
+    "a link given up at each record",
+    everyone,
+    size + 1,
+    _ => [:one_to_many("others", [-1])],
+    Limits { patience: 0 },
+  )
+
+  require_equal("the links given up", impatient.given_up_links.size, size)
+
+  fill_last_place()
   pass_over_many("candidates that require a long chain", chain)
   pass_over_many("candidates that require a wide record", _ => {
     everyone.map(other => :required("part", other))
