@@ -146,25 +146,42 @@ fn admit_neighbors<Id: Key + Copy + Owned, E>(
     is_faithful(records, cache, neighbors)
   }
 
-  claim if succeeds { skips_only_misfits(records, budget, limits, cache) }
+  claim if succeeds { skips_only_misfits(records, result, budget, limits, cache) }
 
   var passed_over = Set<Id>(), given_up = List<GivenUpLink<Id>>(), done: Size = 0
   while done < records.size < budget {
     invariant has_true_reasons(records, seeds, limits)
     invariant records.size == budget or every at in 0..done {
-      is_followed(records.value_at(at), limits, records, passed_over)
+      is_followed(records.key_at(at), records.value_at(at), limits, records, passed_over, given_up)
     }
 
     // The slice only grows, so a candidate that was too large at its one try is still too large.
-    invariant done <= records.size and are_decided(passed_over, records, budget, limits, cache)
+    invariant done <= records.size and are_too_large(passed_over, records, budget, limits, cache)
 
-    distance = records.value_at(done).distance + 1
-    for lead in leads_of(records.key_at(done), records.value_at(done), limits) {
+    leads = leads_of(records.key_at(done), records.value_at(done), limits)
+    spec earlier = records
+    spec passed_over_earlier = passed_over
+    spec given_up_earlier = given_up
+    for at, lead in leads {
+      invariant records.size <= budget and is_complete(records)
+      invariant is_cached(records, cache) and keeps_entries(old cache, cache)
+      invariant if is_faithful(old records, old cache, neighbors) {
+        is_faithful(records, cache, neighbors)
+      }
+
+      invariant has_true_reasons(records, seeds, limits)
+      invariant keeps_records(earlier, records) and passed_over.has_all(passed_over_earlier)
+      invariant given_up_earlier.is_prefix_of(given_up)
+      invariant are_too_large(passed_over, records, budget, limits, cache)
+      invariant records.size == budget
+        or every other in leads[..at] { is_spent(other, records, passed_over, given_up) }
+
       stopped = follow(
         edit records,
         edit passed_over,
+        done,
         lead,
-        distance,
+        seeds,
         budget,
         limits,
         edit cache,
@@ -184,21 +201,61 @@ fn admit_neighbors<Id: Key + Copy + Owned, E>(
 fn follow<Id: Key + Copy + Owned, E>(
   edit records: Records<Id>,
   edit passed_over: Set<Id>,
+  source: Size,  // The position of the record that has the link.
   lead: Lead<Id>,
-  distance: Size,
+  seeds: [Id],  // Only the claims use these.
   budget: Size,
   limits: Limits,
   edit cache: LinkCache<Id>,
   neighbors: fn(Id) -> List<Link<Id>> fails E,
 ) -> GivenUpLink<Id>? fails E {
+  proved require source < records.size <= budget and is_complete(records)
+  proved require is_cached(records, cache) and has_true_reasons(records, seeds, limits)
+  proved require is_true_lead(lead, records.key_at(source), records.value_at(source), limits)
+  proved require are_too_large(passed_over, records, budget, limits, cache)
+  claim if succeeds { records.size <= budget and is_complete(records) }
+  claim if succeeds {
+    is_cached(records, cache) and has_true_reasons(records, seeds, limits)
+  }
+
+  claim if succeeds { are_too_large(passed_over, records, budget, limits, cache) }
+  claim if succeeds {
+    keeps_records(old records, records) and keeps_entries(old cache, cache)
+  }
+
+  claim passed_over.has_all(old passed_over)
+  claim if succeeds and is_faithful(old records, old cache, neighbors) {
+    is_faithful(records, cache, neighbors)
+  }
+
+  // The link is returned just if it's left with a candidate to try, and room for one.
+  claim if succeeds and result is some(link) { is_lead_of(lead, link) }
+  claim if succeeds {
+    (result is none) == (records.size == budget or are_tried(lead.candidates, records, passed_over))
+  }
+
+  distance = records.value_at(source).distance + 1
   var misses: Size = 0
-  for candidate in lead.candidates {
+  for at, candidate in lead.candidates {
+    invariant records.size <= budget and is_complete(records)
+    invariant is_cached(records, cache) and keeps_entries(old cache, cache)
+    invariant if is_faithful(old records, old cache, neighbors) {
+      is_faithful(records, cache, neighbors)
+    }
+
+    invariant has_true_reasons(records, seeds, limits)
+    invariant keeps_records(old records, records) and passed_over.has_all(old passed_over)
+    invariant are_too_large(passed_over, records, budget, limits, cache)
+    invariant are_tried(lead.candidates[..at], records, passed_over)
+
     if records.size == budget { break }
     if records.has(candidate) or passed_over.has(candidate) { continue }
     if lead.reason is :one_to_many(from, name) and not is_under(misses, limits.patience) {
       return GivenUpLink { from, name }
     }
 
+    spec records_before = records
+    spec cache_before = cache
     admit_candidate(
       edit records,
       candidate,
@@ -209,6 +266,10 @@ fn follow<Id: Key + Copy + Owned, E>(
       edit cache,
       neighbors,
     )
+    proof reasons_stay_true(
+      records_before, records, source, candidate, lead.reason, distance, seeds, limits,
+    )
+    proof stay_too_large(passed_over, records_before, records, budget, limits, cache_before, cache)
     if records.has(candidate) {
       misses = 0
     } else {
@@ -261,20 +322,25 @@ fn admit_candidate<Id: Key + Copy + Owned, E>(
 
 // A record's optional and one-to-many links, in order, cut down to their depth and fan-out.
 fn leads_of<Id: Key + Copy + Owned>(id: Id, record: Record<Id>, limits: Limits) -> List<Lead<Id>> {
-  claim every lead in result {
-    every candidate in lead.candidates {
-      explains(id, record, candidate, lead.reason, record.distance + 1, limits)
-    }
-  }
-
+  claim every lead in result { is_true_lead(lead, id, record, limits) }
   claim every target: Id {
-    if is_candidate(target, record, limits) {
-      any lead in result { lead.candidates.has(target) }
+    every at in 0..record.links.size {
+      if reaches(record, at, target, limits) { has_lead(result, id, record.links[at], target) }
     }
   }
 
   var leads = List<Lead<Id>>(), optional_rank: Size = 0
-  for link in record.links {
+  for at, link in record.links {
+    invariant optional_rank == optional_count(record.links[..at])
+    invariant every lead in leads { is_true_lead(lead, id, record, limits) }
+    invariant every target: Id {
+      every earlier in 0..at {
+        if reaches(record, earlier, target, limits) {
+          has_lead(leads, id, record.links[earlier], target)
+        }
+      }
+    }
+
     match link {
       :required(_, _) => {}
       :optional(name, target) => {

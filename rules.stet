@@ -331,13 +331,14 @@ spec fn counts<Id: Key>(shortfall: Shortfall, needed: [Id], taken: [Id], budget:
 // Unless the slice is full, it has every candidate that isn't too large for it.
 pub spec fn skips_only_misfits<Id: Key + Copy>(
   records: Map<Id, Record<Id>>,
+  given_up: [GivenUpLink<Id>],
   budget: Int,
   limits: Limits,
   known: Map<Id, List<Link<Id>>>,
 ) -> Bool {
-  records.size == budget or every _, record in records {
+  records.size == budget or every from, record in records {
     every id: Id {
-      if is_candidate(id, record, limits) {
+      if is_candidate(id, from, record, given_up, limits) {
         records.has(id) or is_too_large(id, records, budget, limits, known)
       }
     }
@@ -365,8 +366,22 @@ spec fn need_more_than<Id: Key>(most: Int, starts: [Id], known: LinkCache<Id>) -
   }
 }
 
-spec fn is_candidate<Id: Key>(id: Id, record: Record<Id>, limits: Limits) -> Bool {
-  any at in 0..record.links.size { reaches(record, at, id, limits) }
+// The record `from` leads to `id` within the limits, by a link that wasn't given up.
+spec fn is_candidate<Id: Key>(
+  id: Id,
+  from: Id,
+  record: Record<Id>,
+  given_up: [GivenUpLink<Id>],
+  limits: Limits,
+) -> Bool {
+  any at in 0..record.links.size {
+    reaches(record, at, id, limits) and not is_given_up(from, record.links[at], given_up)
+  }
+}
+
+spec fn is_given_up<Id: Key>(from: Id, link: Link<Id>, given_up: [GivenUpLink<Id>]) -> Bool {
+  link is :one_to_many(name, _)
+    and any listed in given_up { listed.from == from and listed.name == name }
 }
 
 // The record's link at this position is optional or one-to-many, and the limits let it lead to

@@ -154,10 +154,12 @@ pub fn extract<Id: Key + Copy + Owned, E>(
     }
   }
 
-  // A candidate that fits is never left out, unless all that it requires is over the limit.
+  // A candidate that fits is never left out, unless all that it requires is over the limit, or
+  // each link that leads to it is listed as given up.
   claim if succeeds {
     any known: Map<Id, List<Link<Id>>> {
-      is_true_cache(known, neighbors) and skips_only_misfits(result.records, budget, limits, known)
+      is_true_cache(known, neighbors)
+        and skips_only_misfits(result.records, result.given_up_links, budget, limits, known)
     }
   }
 

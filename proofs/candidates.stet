@@ -2,28 +2,70 @@
 
 part of slices
 
-// Each of these is in the slice, or is too large for it.
-spec fn are_decided<Id: Key + Copy>(
+spec fn are_too_large<Id: Key + Copy>(
   ids: Set<Id>,
   records: Records<Id>,
   budget: Int,
   limits: Limits,
   cache: LinkCache<Id>,
 ) -> Bool {
-  every id in ids {
-    records.has(id) or is_too_large(id, records, budget, limits, cache)
-  }
+  every id in ids { is_too_large(id, records, budget, limits, cache) }
 }
 
-// The record's candidates have each been admitted or tried.
+// The record's candidates have each been admitted or passed over.
 spec fn is_followed<Id: Key>(
+  from: Id,
   record: Record<Id>,
   limits: Limits,
   records: Records<Id>,
-  tried: Set<Id>,
+  passed_over: Set<Id>,
+  given_up: [GivenUpLink<Id>],
 ) -> Bool {
   every id: Id {
-    if is_candidate(id, record, limits) { records.has(id) or tried.has(id) }
+    if is_candidate(id, from, record, given_up, limits) { records.has(id) or passed_over.has(id) }
+  }
+}
+
+// The lead's link has been given up, or else each of its candidates has had its try.
+spec fn is_spent<Id: Key>(
+  lead: Lead<Id>,
+  records: Records<Id>,
+  passed_over: Set<Id>,
+  given_up: [GivenUpLink<Id>],
+) -> Bool {
+  are_tried(lead.candidates, records, passed_over)
+    or any link in given_up { is_lead_of(lead, link) }
+}
+
+spec fn are_tried<Id: Key>(ids: [Id], records: Records<Id>, passed_over: Set<Id>) -> Bool {
+  every id in ids { records.has(id) or passed_over.has(id) }
+}
+
+spec fn is_lead_of<Id: Key>(lead: Lead<Id>, link: GivenUpLink<Id>) -> Bool {
+  lead.reason is :one_to_many(from, name) and from == link.from and name == link.name
+}
+
+// The lead's reason would be true of each of its candidates.
+spec fn is_true_lead<Id: Key>(
+  lead: Lead<Id>,
+  from: Id,
+  record: Record<Id>,
+  limits: Limits,
+) -> Bool {
+  every id in lead.candidates {
+    explains(from, record, id, lead.reason, record.distance + 1, limits)
+  }
+}
+
+// One of the leads has this target, and can only be given up under this link's name.
+spec fn has_lead<Id: Key>(leads: [Lead<Id>], from: Id, link: Link<Id>, target: Id) -> Bool {
+  any lead in leads {
+    lead.candidates.has(target)
+      and if lead.reason is :one_to_many(source, name) {
+        source == from and link is :one_to_many(named, _) and named == name
+      } else {
+        true
+      }
   }
 }
 
@@ -57,8 +99,8 @@ proof fn misfit_is_too_large<Id: Key + Copy>(
   }
 }
 
-proof fn stay_decided<Id: Key + Copy>(
-  tried: Set<Id>,
+proof fn stay_too_large<Id: Key + Copy>(
+  passed_over: Set<Id>,
   before: Records<Id>,
   after: Records<Id>,
   budget: Int,
@@ -66,9 +108,9 @@ proof fn stay_decided<Id: Key + Copy>(
   cache_before: LinkCache<Id>,
   cache_after: LinkCache<Id>,
 ) {
-  require are_decided(tried, before, budget, limits, cache_before)
+  require are_too_large(passed_over, before, budget, limits, cache_before)
   require keeps_records(before, after), keeps_entries(cache_before, cache_after)
-  claim are_decided(tried, after, budget, limits, cache_after)
+  claim are_too_large(passed_over, after, budget, limits, cache_after)
 
   prove every id: Id {
     if is_too_large(id, before, budget, limits, cache_before) {
