@@ -147,6 +147,9 @@ fn admit_neighbors<Id: Key + Copy + Owned, E>(
   }
 
   claim if succeeds { skips_only_misfits(records, result, budget, limits, cache) }
+  claim if succeeds {
+    gives_up_only_after_misses(result, records, budget, limits, cache)
+  }
 
   var passed_over = Set<Id>(), given_up = List<GivenUpLink<Id>>(), done: Size = 0
   while done < records.size < budget {
@@ -157,6 +160,7 @@ fn admit_neighbors<Id: Key + Copy + Owned, E>(
 
     // The slice only grows, so a candidate that was too large at its one try is still too large.
     invariant done <= records.size and are_too_large(passed_over, records, budget, limits, cache)
+    invariant gives_up_only_after_misses(given_up, records, budget, limits, cache)
 
     leads = leads_of(records.key_at(done), records.value_at(done), limits)
     spec earlier = records
@@ -172,10 +176,13 @@ fn admit_neighbors<Id: Key + Copy + Owned, E>(
       invariant has_true_reasons(records, seeds, limits)
       invariant keeps_records(earlier, records) and passed_over.has_all(passed_over_earlier)
       invariant given_up_earlier.is_prefix_of(given_up)
+      invariant gives_up_only_after_misses(given_up, records, budget, limits, cache)
       invariant are_too_large(passed_over, records, budget, limits, cache)
       invariant records.size == budget
         or every other in leads[..at] { is_spent(other, records, passed_over, given_up) }
 
+      spec records_before = records
+      spec cache_before = cache
       stopped = follow(
         edit records,
         edit passed_over,
@@ -187,6 +194,7 @@ fn admit_neighbors<Id: Key + Copy + Owned, E>(
         edit cache,
         neighbors,
       )
+      proof stay_given_up(given_up, records_before, records, budget, limits, cache_before, cache)
       if stopped is some(link) { given_up.push(link) }
     }
 
@@ -229,13 +237,17 @@ fn follow<Id: Key + Copy + Owned, E>(
   }
 
   // The link is returned just if it's left with a candidate to try, and room for one.
-  claim if succeeds and result is some(link) { is_lead_of(lead, link) }
+  claim if succeeds and result is some(link) {
+    is_lead_of(lead, link) and outlasts_patience(link, records, budget, limits, cache)
+  }
+
   claim if succeeds {
     (result is none) == (records.size == budget or are_tried(lead.candidates, records, passed_over))
   }
 
   distance = records.value_at(source).distance + 1
   var misses: Size = 0
+  spec var missed: [Id] = []
   for at, candidate in lead.candidates {
     invariant records.size <= budget and is_complete(records)
     invariant is_cached(records, cache) and keeps_entries(old cache, cache)
@@ -247,10 +259,16 @@ fn follow<Id: Key + Copy + Owned, E>(
     invariant keeps_records(old records, records) and passed_over.has_all(old passed_over)
     invariant are_too_large(passed_over, records, budget, limits, cache)
     invariant are_tried(lead.candidates[..at], records, passed_over)
+    invariant missed.size == misses and has_no_repeats(missed)
+    invariant every id in missed { lead.candidates.has(id) and passed_over.has(id) }
+    invariant if lead.reason is :one_to_many(_, _) and limits.patience is some(patience) {
+      misses <= patience
+    }
 
     if records.size == budget { break }
     if records.has(candidate) or passed_over.has(candidate) { continue }
     if lead.reason is :one_to_many(from, name) and not is_under(misses, limits.patience) {
+      proof misses_outlast_patience(missed, candidate, lead, source, records, budget, limits, cache)
       return GivenUpLink { from, name }
     }
 
@@ -269,12 +287,14 @@ fn follow<Id: Key + Copy + Owned, E>(
     proof reasons_stay_true(
       records_before, records, source, candidate, lead.reason, distance, seeds, limits,
     )
-    proof stay_too_large(passed_over, records_before, records, budget, limits, cache_before, cache)
+    proof stay_too_large(records_before, records, budget, limits, cache_before, cache)
     if records.has(candidate) {
       misses = 0
+      spec missed = []
     } else {
       passed_over.add(candidate)
       misses += 1
+      spec missed = missed + [candidate]
     }
   }
 

@@ -345,6 +345,47 @@ pub spec fn skips_only_misfits<Id: Key + Copy>(
   }
 }
 
+// A link is given up only if a patience is set, and the link has used it all.
+pub spec fn gives_up_only_after_misses<Id: Key + Copy>(
+  given_up: [GivenUpLink<Id>],
+  records: Map<Id, Record<Id>>,
+  budget: Int,
+  limits: Limits,
+  known: Map<Id, List<Link<Id>>>,
+) -> Bool {
+  every link in given_up { outlasts_patience(link, records, budget, limits, known) }
+}
+
+// Within the limits, the link leads to as many misfits as the patience, and to one more record.
+spec fn outlasts_patience<Id: Key + Copy>(
+  link: GivenUpLink<Id>,
+  records: Map<Id, Record<Id>>,
+  budget: Int,
+  limits: Limits,
+  known: LinkCache<Id>,
+) -> Bool {
+  opaque
+  limits.patience is some(patience) and records.has(link.from) and any ids: List<Id> {
+    ids.size == patience + 1
+      and are_targets(ids, link, records[link.from], limits)
+      and every at in 0..patience { is_too_large(ids[at], records, budget, limits, known) }
+  }
+}
+
+// These are different records, and this link of the source leads to each within the limits.
+spec fn are_targets<Id: Key + Copy>(
+  ids: [Id],
+  link: GivenUpLink<Id>,
+  source: Record<Id>,
+  limits: Limits,
+) -> Bool {
+  opaque
+  reason = Reason<Id>.one_to_many(link.from, link.name)
+  has_no_repeats(ids) and every id in ids {
+    explains(link.from, source, id, reason, source.distance + 1, limits)
+  }
+}
+
 // With all that it requires, it would take the slice over its budget, or is over the limit.
 spec fn is_too_large<Id: Key + Copy>(
   id: Id,

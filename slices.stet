@@ -163,6 +163,13 @@ pub fn extract<Id: Key + Copy + Owned, E>(
     }
   }
 
+  claim if succeeds {
+    any known: Map<Id, List<Link<Id>>> {
+      is_true_cache(known, neighbors)
+        and gives_up_only_after_misses(result.given_up_links, result.records, budget, limits, known)
+    }
+  }
+
   var records = Map<Id, Record<Id>>(), cache = Map<Id, List<Link<Id>>>()
   refused_seeds = admit_seeds(edit records, seeds, budget, edit cache, neighbors)
   spec read_for_seeds = cache

@@ -100,7 +100,6 @@ proof fn misfit_is_too_large<Id: Key + Copy>(
 }
 
 proof fn stay_too_large<Id: Key + Copy>(
-  passed_over: Set<Id>,
   before: Records<Id>,
   after: Records<Id>,
   budget: Int,
@@ -108,17 +107,57 @@ proof fn stay_too_large<Id: Key + Copy>(
   cache_before: LinkCache<Id>,
   cache_after: LinkCache<Id>,
 ) {
-  require are_too_large(passed_over, before, budget, limits, cache_before)
   require keeps_records(before, after), keeps_entries(cache_before, cache_after)
-  claim are_too_large(passed_over, after, budget, limits, cache_after)
-
-  prove every id: Id {
+  claim every id: Id {
     if is_too_large(id, before, budget, limits, cache_before) {
       is_too_large(id, after, budget, limits, cache_after)
     }
   } by {
     still_need_more(before.keys() + [id], after.keys() + [id], cache_before, cache_after)
     still_need_more([id], [id], cache_before, cache_after)
+  }
+}
+
+proof fn stay_given_up<Id: Key + Copy>(
+  given_up: [GivenUpLink<Id>],
+  before: Records<Id>,
+  after: Records<Id>,
+  budget: Int,
+  limits: Limits,
+  cache_before: LinkCache<Id>,
+  cache_after: LinkCache<Id>,
+) {
+  require keeps_records(before, after), keeps_entries(cache_before, cache_after)
+  require gives_up_only_after_misses(given_up, before, budget, limits, cache_before)
+  claim gives_up_only_after_misses(given_up, after, budget, limits, cache_after)
+
+  stay_too_large(before, after, budget, limits, cache_before, cache_after)
+  prove every id, record in before { identical(after[id], record) }
+}
+
+// The latest misses and the next candidate are the records that `outlasts_patience` asks for.
+proof fn misses_outlast_patience<Id: Key + Copy>(
+  misses: [Id],
+  next: Id,
+  lead: Lead<Id>,
+  source: Size,
+  records: Records<Id>,
+  budget: Int,
+  limits: Limits,
+  cache: LinkCache<Id>,
+) {
+  require source < records.size
+  require is_true_lead(lead, records.key_at(source), records.value_at(source), limits)
+  require limits.patience is some(patience) and misses.size == patience
+  require has_no_repeats(misses), not misses.has(next)
+  require has_all(lead.candidates, misses), lead.candidates.has(next)
+  require every id in misses { is_too_large(id, records, budget, limits, cache) }
+  claim every link: GivenUpLink<Id> {
+    if is_lead_of(lead, link) { outlasts_patience(link, records, budget, limits, cache) }
+  } by {
+    pigeonhole(misses + [next], id => id, lead.candidates)
+    prove link.from == records.key_at(source)
+    prove are_targets(misses + [next], link, records[link.from], limits)
   }
 }
 
