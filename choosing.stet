@@ -245,6 +245,18 @@ fn follow<Id: Key + Copy + Owned, E>(
     (result is none) == (records.size == budget or are_tried(lead.candidates, records, passed_over))
   }
 
+  // No try starts once the misses have reached the patience, and no link is given up sooner.
+  claim before admit_candidate {
+    if lead.reason is :one_to_many(_, _) and limits.patience is some(patience) {
+      misses_in_a_row(admit_candidate.calls.map(call => call.result)) < patience
+    }
+  }
+
+  claim if succeeds and result is not none {
+    limits.patience is some(patience)
+      and misses_in_a_row(admit_candidate.calls.map(call => call.result)) == patience
+  }
+
   distance = records.value_at(source).distance + 1
   var misses: Size = 0
   spec var missed: [Id] = []
@@ -259,6 +271,7 @@ fn follow<Id: Key + Copy + Owned, E>(
     invariant keeps_records(old records, records) and passed_over.has_all(old passed_over)
     invariant are_too_large(passed_over, records, budget, limits, cache)
     invariant are_tried(lead.candidates[..at], records, passed_over)
+    invariant misses == misses_in_a_row(admit_candidate.calls.map(call => call.result))
     invariant missed.size == misses and has_no_repeats(missed)
     invariant every id in missed { lead.candidates.has(id) and passed_over.has(id) }
     invariant if lead.reason is :one_to_many(_, _) and limits.patience is some(patience) {
@@ -274,7 +287,7 @@ fn follow<Id: Key + Copy + Owned, E>(
 
     spec records_before = records
     spec cache_before = cache
-    admit_candidate(
+    is_admitted = admit_candidate(
       edit records,
       candidate,
       lead.reason,
@@ -288,7 +301,7 @@ fn follow<Id: Key + Copy + Owned, E>(
       records_before, records, source, candidate, lead.reason, distance, seeds, limits,
     )
     proof stay_too_large(records_before, records, budget, limits, cache_before, cache)
-    if records.has(candidate) {
+    if is_admitted {
       misses = 0
       spec missed = []
     } else {
@@ -301,7 +314,7 @@ fn follow<Id: Key + Copy + Owned, E>(
   none
 }
 
-// Admits a candidate with all that it requires, unless that's too much.
+// Admits a candidate with all that it requires, unless that's too much. Returns whether it did.
 fn admit_candidate<Id: Key + Copy + Owned, E>(
   edit records: Records<Id>,
   candidate: Id,
@@ -311,7 +324,7 @@ fn admit_candidate<Id: Key + Copy + Owned, E>(
   limits: Limits,
   edit cache: LinkCache<Id>,
   neighbors: fn(Id) -> List<Link<Id>> fails E,
-) fails E {
+) -> Bool fails E {
   proved require records.size <= budget and is_complete(records) and is_cached(records, cache)
   proved require not records.has(candidate)
   claim if succeeds {
@@ -319,6 +332,7 @@ fn admit_candidate<Id: Key + Copy + Owned, E>(
   }
 
   claim keeps_records(old records, records) and keeps_entries(old cache, cache)
+  claim if succeeds { result == records.has(candidate) }
   claim if succeeds {
     if records.has(candidate) {
       adds_bundle(old records, records, candidate, reason, distance)
@@ -335,8 +349,10 @@ fn admit_candidate<Id: Key + Copy + Owned, E>(
   if find_bundle(candidate, reason, records, room, edit cache, neighbors) is some(bundle) {
     admit(edit records, bundle, distance, cache)
     proof bundle_is_added(old records, records, bundle, candidate, reason, distance, cache)
+    true
   } else {
     proof misfit_is_too_large(candidate, records, room, budget, limits, cache)
+    false
   }
 }
 

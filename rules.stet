@@ -386,6 +386,12 @@ spec fn are_targets<Id: Key + Copy>(
   }
 }
 
+// How many of the latest tries admitted nothing.
+spec fn misses_in_a_row(outcomes: [Bool?]) -> Int {
+  last = outcomes.last() else return 0
+  if last == true { 0 } else { misses_in_a_row(outcomes[..outcomes.size - 1]) + 1 }
+}
+
 // With all that it requires, it would take the slice over its budget, or is over the limit.
 spec fn is_too_large<Id: Key + Copy>(
   id: Id,
