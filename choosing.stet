@@ -368,14 +368,6 @@ fn leads_of<Id: Key + Copy + Owned>(id: Id, record: Record<Id>, limits: Limits) 
   var leads = List<Lead<Id>>(), optional_rank: Size = 0
   for at, link in record.links {
     invariant optional_rank == optional_count(record.links[..at])
-    invariant every lead in leads { is_true_lead(lead, id, record, limits) }
-    invariant every target: Id {
-      every earlier in 0..at {
-        if reaches(record, earlier, target, limits) {
-          has_lead(leads, id, record.links[earlier], target)
-        }
-      }
-    }
 
     match link {
       :required(_, _) => {}

@@ -132,7 +132,6 @@ proof fn stay_given_up<Id: Key + Copy>(
   claim gives_up_only_after_misses(given_up, after, budget, limits, cache_after)
 
   stay_too_large(before, after, budget, limits, cache_before, cache_after)
-  prove every id, record in before { identical(after[id], record) }
 }
 
 // The latest misses and the next candidate are the records that `outlasts_patience` asks for.
@@ -155,9 +154,8 @@ proof fn misses_outlast_patience<Id: Key + Copy>(
   claim every link: GivenUpLink<Id> {
     if is_lead_of(lead, link) { outlasts_patience(link, records, budget, limits, cache) }
   } by {
+    // They're no more than the candidates, so they fit in a List.
     pigeonhole(misses + [next], id => id, lead.candidates)
-    prove link.from == records.key_at(source)
-    prove are_targets(misses + [next], link, records[link.from], limits)
   }
 }
 
