@@ -19,6 +19,7 @@ fn main() {
   limits = Limits { one_to_many: Reach { fan_out: 2 } }
   slice = slices.extract<Text>(["ann"], 10, links_of, limits)
   for seed, shortfall in slice.refused_seeds { Console.print("left out {seed}: {shortfall}") }
+  for link in slice.given_up_links { Console.print("gave up {link.name} of {link.from}") }
   for step in slice.loading_order {
     match step {
       :load(load) => Console.print("insert {load.id} {load.leave_empty.map(link => link.name)}")
@@ -43,13 +44,18 @@ An id can be of any type that can be a Map's key and owns its data, such as Text
 ## How records are chosen
 The budget is a number of records. The seeds are tried first, in order. Then come the targets of optional and one-to-many links, nearest first, in the order that your function lists them. Each candidate is admitted with all that it requires, or else passed over.
 
-A record's *distance* is the number of optional and one-to-many links that led to it from a seed. Every limit is off unless you set it.
+A record's *distance* is the number of optional and one-to-many links that led to it from a seed. Apart from `patience`, every limit is off unless you set it.
 
 | Link | Meaning | Limits |
 |-|-|-|
 | `:required(name, id)` | The record can't exist without the target. | `required` is the most new records that a candidate may bring with it. Seeds are exempt. |
 | `:optional(name, id)` | The record refers to the target, but that can be left empty. | `optional.depth` follows them only from records at less than that distance. `optional.fan_out` tries only a record's first few. |
-| `:one_to_many(name, ids)` | The targets belong to the record. If they refer back to it, say so in their own links. | `one_to_many.depth` is as above. `one_to_many.fan_out` tries only a link's first few targets. |
+| `:one_to_many(name, ids)` | The targets belong to the record. If they refer back to it, say so in their own links. | `one_to_many.depth` is as above. `one_to_many.fan_out` tries only a link's first few targets. `patience` gives a link up after that many misses in a row. |
+
+`patience` is 100 unless you set another number, as in `Limits { patience: 20 }`, or turn it off with `Limits { patience: none }`. With 0, no target of a one-to-many link is tried. It doesn't apply to seeds, required links or optional links.
+- Each one-to-many link of each record counts its own misses. A target that's tried and passed over, for the budget or for `required`, adds one. One that's tried and admitted sets the count back to 0. One that's already in the slice, or has had its try, leaves it alone.
+- If a target is about to be tried and the count has reached the patience, the link is *given up*, and the search goes on with the next link. The remaining targets aren't read or tried through it, but another link may still bring them in.
+- A link isn't given up if it has nothing left to try within its depth and fan-out, or if the slice is full.
 
 ## What you get
 | Field | What it holds |
@@ -58,10 +64,12 @@ A record's *distance* is the number of optional and one-to-many links that led t
 | `refused_seeds` | Each seed that didn't fit, with the `size` that it needs alone, how many of those records were `missing`, and the `room` that was left. |
 | `loading_order` | Steps that `:load` one record, `:load_together` a loop of required links, or `:fill_in` an optional link that was postponed to break a loop. |
 | `dropped_links` | The optional links that stay empty, because their targets aren't in the slice. |
+| `given_up_links` | The links that were given up, in the order that it happened, each as its record (`from`) and its `name`. If there are none, the slice is the one that you'd get with patience off. |
 
 ## What it costs
 Your function is called at most once for each record. A slice of 200,000 records takes about half a second, apart from those calls. What doesn't fit costs more:
-- While any room is left, every candidate is read in case it fits. So a budget of 10 can still read a million children, if each needs two records and there's room for one. Set `fan_out` to bound that.
+- While any room is left, candidates are read in case they fit. A one-to-many link passes over at most `patience` of them, and as many again after each one that it admits. So if a million children each need two records, a budget of 10 makes 109 calls, and with patience off it makes 1,000,005. Either way, your function lists all the children's ids, and the slice keeps that list.
+- Patience isn't a limit on all the calls together. Every one-to-many link can use the whole of it, and every optional link is tried unless you set `optional.depth` or `optional.fan_out`.
 - A candidate's requirements are read until they outgrow the room that's left. Many such candidates take time in proportion to their number times the budget, unless you set `required`. Then each costs at most one pass over its own links, and over those of `required` other records.
 - A refused seed's requirements are read to their end, to find its size. To stop that, have your function fail. Each refused seed is measured separately, so the time is their number times their size: about 12 s if all 20,000 records of a chain are seeds.
 
@@ -85,22 +93,31 @@ If your function changes nothing and uses no ports:
 - Each record's `links` are the ones that your function gives.
 - A seed that fits is never refused. One is refused only if it and the seeds admitted before it, with all that they require, are more than the budget.
 - A refused seed's `size`, `missing` and `room` are exact.
-- A target within the depth and fan-out is left out only if it wouldn't fit in the finished slice, or requires more than `required` records in all.
+- A target within the depth and fan-out is left out only if it wouldn't fit in the finished slice, or requires more than `required` records in all, or each link that leads to it within those limits is listed as given up.
+- A link is listed as given up only if a patience is set. It's a one-to-many link of a record in the slice. Within its depth and fan-out, it has `patience` different targets that are too large in one of those two ways, and at least one other.
+
+Each time that a one-to-many link is followed (these are the claims of `follow`, in choosing.stet):
+- No more than `patience` of its targets are tried and passed over in a row.
+- It's given up only after exactly that many, and just if it's left with a target to try while the slice has room.
 
 ### Where the proofs stop
 - They're made for any fixed database with Ints for ids, for any live one with Texts (both in proved.stet), and for the demo's records. Other types of id run the same code.
 - They don't say that `extract` returns, or that it never panics. It won't return if a seed requires an endless chain and your function never fails.
 - They would still hold if `required` were ignored, or if it also counted records that are already in the slice.
+- They know a listed link by its record and name. So if two one-to-many links of a record share a name and one is given up, it isn't proved of either that its targets get in when they fit.
 
 ### What's only tested
 On examples, and on generated databases against plain models and a pretend database:
 - Each candidate gets one try, nearest first, and `required` limits just the new records that it brings.
+- If no link is given up, the slice is the one that you'd get with patience off.
+- `given_up_links` has each link that was given up once, in order, and no other.
 - Every seed in the slice has the reason `:seed`.
-- Your function is called at most once for each record, and never for one beyond the depth and fan-out.
+- Your function is called at most once for each record, and only for the seeds, the targets that are tried and what those require.
 - A link is postponed only if it's on a loop, and fill-ins come after all the loads.
 
 On examples alone:
 - Your function's failure reaches you.
+- Patience is 100 by default.
 - A candidate is read no further than `required` and the room that's left allow.
 - The shapes in test/large.stet don't take quadratic time. Those under "What it costs" can, even with `required` set if many candidates lead to one record with very many links.
 - The example above runs in another project, which doesn't have to repeat these proofs (test/importer.sh).
