@@ -6,30 +6,38 @@ None.
 ## Rules that must always hold
 1. No record in my slice lacks a record that it requires.
 2. My slice never has more records than my budget.
-3. Each of my seeds is in the slice, or else I'm told how many records it needs. A seed that fits
-   is never refused.
+3. Each of my seeds is in the slice, or else I'm told exactly how many records it needs, parts
+   included. A seed that fits with its parts is never refused.
 4. If I follow the loading order, I load every record once, and never refer to one that isn't
    there yet. Only the records of a loop of required links have to load together.
 5. When loading ends, every optional link between two records of my slice is in place.
 6. Each record's reason is true, and leads back to one of my seeds within my limits.
 7. A record within my depth and fan-out is left out only if it's too large for my budget, or was
-   over my limit on required records when it was tried, or each link that leads to it is listed as
-   given up.
+   over my `required` limit when it was tried, or each link that leads to it is listed as given up.
+   Both sizes count parts.
 8. With a patience set, no one-to-many link has more of its targets tried and passed over in a row
    than my patience, however many it lists.
 9. If my patience stops a link early, I'm told which link, and I'm never told so of a link that it
    didn't stop.
 10. If no link is listed as given up, my slice is just the one that I'd get with patience off.
+11. No record in my slice lacks any of its parts, however it came to be there.
+12. A loop that needs a parts link to close it never makes my records load together, or postpones an
+    optional link.
 
 ## Other rules
 - Size is a count of records.
-- The `required` limit is the most new records that a candidate may bring with it. Seeds are exempt.
+- The `required` limit is the most new records that a candidate may bring with it, parts included.
+  Seeds are exempt.
+- Within a bundle, records come in breadth first, by each record's required and parts links in the
+  order listed. The first link to reach a record gives its reason.
+- A part has its owner's distance. One that's already in the slice keeps its reason and distance.
 - Seeds are tried in the order given, which is the user's order of importance. So a larger budget
   can refuse a seed that a smaller one admitted.
 - A refused seed's size is exact, whatever it costs to find.
-- A seed that's given twice counts once. A seed that an earlier one requires has the reason `:seed`.
+- A seed that's given twice counts once. A seed that an earlier one brings, as a requirement or a
+  part, has the reason `:seed`.
 - A record is tried as a candidate only once. One that's passed over for the `required` limit can
-  still come in later, as a requirement of another.
+  still come in later, as a requirement or a part of another.
 - A fan-out counts the targets as they're listed, including those that are already in the slice or
   don't fit.
 - Two one-to-many links of one record count their misses apart even if they have the same name. If
@@ -38,7 +46,8 @@ None.
   or fill the slice.
 - An optional link is kept whenever its target is in the slice, even if a limit stopped the search
   from following it.
-- A record that requires itself is a loop of one, and gets a `:load_together` step.
+- A record that requires itself is a loop of one, and gets a `:load_together` step. One that's
+  only its own part loads like any other.
 - The records within a `:load_together` step are in no promised order.
 - An optional link to its own record, or within one `:load_together` step, is postponed.
 - Fill-ins come after all the loads. They aren't always the fewest that would break the loops.
