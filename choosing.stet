@@ -58,7 +58,7 @@ fn admit_seeds<Id: Key + Copy + Owned, E>(
   refused
 }
 
-// Admits a seed with all that it requires, or else returns why it doesn't fit.
+// Admits a seed with its bundle, or else returns why it doesn't fit.
 fn admit_seed<Id: Key + Copy + Owned, E>(
   edit records: Records<Id>,
   seed: Id,
@@ -97,7 +97,7 @@ fn admit_seed<Id: Key + Copy + Owned, E>(
   none
 }
 
-// Follows a seed's required links to their end, however far past the budget that is.
+// Follows a seed's required and parts links to their end, however far past the budget that is.
 fn measure_shortfall<Id: Key + Copy + Owned, E>(
   seed: Id,
   records: Records<Id>,
@@ -314,7 +314,7 @@ fn follow<Id: Key + Copy + Owned, E>(
   none
 }
 
-// Admits a candidate with all that it requires, unless that's too much. Returns whether it did.
+// Admits a candidate with its bundle, unless that's too much. Returns whether it did.
 fn admit_candidate<Id: Key + Copy + Owned, E>(
   edit records: Records<Id>,
   candidate: Id,
@@ -370,7 +370,7 @@ fn leads_of<Id: Key + Copy + Owned>(id: Id, record: Record<Id>, limits: Limits) 
     invariant optional_rank == optional_count(record.links[..at])
 
     match link {
-      :required(_, _) => {}
+      :required(_, _) | :parts(_, _) => {}
       :optional(name, target) => {
         if limits.optional.allows(record.distance, optional_rank) {
           leads.push(Lead { reason: :optional(id, name), candidates: [target] })
@@ -402,8 +402,9 @@ fn is_under(count: Size, limit: Size?) -> Bool {
   if limit is some(most) { count < most } else { true }
 }
 
-// Returns a candidate and all that it requires, directly or not, apart from what's in `records`.
-// It gives up as soon as it knows of more than `room` of them, so as to read no more than it must.
+// Returns a candidate and all that its required and parts links lead to, directly or not, apart
+// from what's in `records`. It gives up as soon as it knows of more than `room` of them, so as to
+// read no more than it must.
 fn find_bundle<Id: Key + Copy + Owned, E>(
   candidate: Id,
   take reason: Reason<Id>,
@@ -444,7 +445,7 @@ fn find_bundle<Id: Key + Copy + Owned, E>(
     spec cache_before = cache
     spec bundle_before = bundle
     read_links(id, edit cache, neighbors)
-    add_required(edit bundle, id, cache[id], records, room)
+    grow_bundle(edit bundle, id, cache[id], records, room)
     proof stays_explained(bundle_before, bundle, done, cache_before, cache)
     proof stay_needed(bundle_before, [candidate], cache_before, cache)
     proof requirements_are_needed(bundle_before, bundle, id, [candidate], cache)
@@ -468,8 +469,8 @@ fn read_links<Id: Key + Copy + Owned, E>(
   if not cache.has(id) { cache[id] = neighbors(id) }
 }
 
-// Adds the new records that one record requires, but stops once the bundle has outgrown its room.
-fn add_required<Id: Key + Copy + Owned>(
+// Adds one record's new requirements and parts, but stops once the bundle has outgrown its room.
+fn grow_bundle<Id: Key + Copy + Owned>(
   edit bundle: Map<Id, Reason<Id>>,
   id: Id,
   links: [Link<Id>],
@@ -483,9 +484,17 @@ fn add_required<Id: Key + Copy + Owned>(
   }
 
   for link in links {
-    if link is :required(name, target) and not records.has(target) and not bundle.has(target) {
-      bundle[target] = :required(id, name)
-      if bundle.size > room { return }
+    match link {
+      :required(name, target) => if not records.has(target) and not bundle.has(target) {
+        bundle[target] = :required(id, name)
+        if bundle.size > room { return }
+      }
+      :parts(name, targets) => for target in targets {
+        if records.has(target) or bundle.has(target) { continue }
+        bundle[target] = :part(id, name)
+        if bundle.size > room { return }
+      }
+      :optional(_, _) | :one_to_many(_, _) => {}
     }
   }
 }

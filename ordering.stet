@@ -62,7 +62,7 @@ fn graph_of<Id: Key + Copy + Owned>(records: Records<Id>) -> graph.Graph {
     for link in records.value_at(node).links {
       target = match link {
         :required(_, id) | :optional(_, id) => id
-        :one_to_many(_, _) => continue
+        :one_to_many(_, _) | :parts(_, _) => continue
       }
 
       if records.position(target) is some(position) { edges.add(position) }

@@ -89,12 +89,20 @@ spec fn explains<Id: Key>(
       and any at, link in source.links {
         link is :one_to_many(named, _) and named == name and reaches(source, at, id, limits)
       }
+    :part(from, name) =>
+      from == source_id and distance == source.distance and is_part_as(name, id, source.links)
   }
 }
 
 spec fn is_required_as<Id: Key>(name: Str, id: Id, links: [Link<Id>]) -> Bool {
   any link in links {
     link is :required(named, target) and named == name and target == id
+  }
+}
+
+spec fn is_part_as<Id: Key>(name: Str, id: Id, links: [Link<Id>]) -> Bool {
+  any link in links {
+    link is :parts(named, targets) and named == name and targets.has(id)
   }
 }
 
@@ -138,7 +146,7 @@ spec fn can_load<Id: Key + Copy>(
         :required(_, target) => is_loaded(target, earlier) or is_among(target, beside)
         :optional(name, target) =>
           is_loaded(target, earlier) or is_listed(load.leave_empty, name, target)
-        :one_to_many(_, _) => true
+        :one_to_many(_, _) | :parts(_, _) => true
       }
     }
 }
@@ -435,7 +443,7 @@ spec fn is_given_up<Id: Key>(from: Id, link: Link<Id>, given_up: [GivenUpLink<Id
 // `id`.
 spec fn reaches<Id: Key>(record: Record<Id>, at: Int, id: Id, limits: Limits) -> Bool {
   0 <= at < record.links.size and match record.links[at] {
-    :required(_, _) => false
+    :required(_, _) | :parts(_, _) => false
     :optional(_, target) => target == id
       and is_within(limits.optional, record.distance, optional_count(record.links[..at]))
     :one_to_many(_, targets) => any rank, target in targets {

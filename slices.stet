@@ -20,11 +20,14 @@ pub type Link<Id> =
   | optional(name: Text, target: Id)
   // The targets belong to the record, as orders do to a customer. It doesn't refer to them itself.
   | one_to_many(name: Text, targets: List<Id>)
+  // The record is never in a slice without all of the targets, as with an order and its lines. It
+  // doesn't refer to them itself, so the link has no say in the loading order.
+  | parts(name: Text, targets: List<Id>)
 
 // How far to follow each kind of link. Where a limit is none, only the budget stops the search.
 pub data Limits {
-  // The most records that a candidate may bring with it, not counting itself or those already in
-  // the slice. One that needs more is left out. Seeds only have to fit the budget.
+  // The most records that a candidate may bring with it, parts included, but not itself or those
+  // already in the slice. One that needs more is left out. Seeds only have to fit the budget.
   required: Size? = none,
   optional: Reach = Reach {},
   one_to_many: Reach = Reach {},
@@ -35,7 +38,7 @@ pub data Limits {
 
 pub data Reach {
   // Follow these links only from records whose distance is less than this. So 0 follows none, and
-  // 1 follows those of the seeds and of what they require.
+  // 1 follows those of the seeds and of the rest of their bundles.
   depth: Size? = none,
   // Try only this many, from the start of the list: of a record's optional links, or of a
   // one-to-many link's targets.
@@ -48,10 +51,11 @@ pub type Reason<Id> =
   | required(from: Id, name: Text)
   | optional(from: Id, name: Text)
   | one_to_many(from: Id, name: Text)
+  | part(from: Id, name: Text)
 
 pub data Record<Id> {
   reason: Reason<Id>,
-  // How many optional and one-to-many links led here from a seed. Required links don't count.
+  // How many optional and one-to-many links led here from a seed. The other kinds don't count.
   distance: Size,
   // As the neighbor function gave them.
   links: List<Link<Id>>,
@@ -59,7 +63,7 @@ pub data Record<Id> {
 
 // Why a seed didn't fit: `missing` was more than `room`.
 pub data Shortfall {
-  // The seed and all that it requires. This is the least budget that would hold it on its own.
+  // The seed's whole bundle. This is the least budget that would hold it on its own.
   size: Size,
   // How many of those records the seeds before it hadn't already brought.
   missing: Size,
@@ -120,8 +124,9 @@ pub type Slice<Id: Key> {
 }
 
 // Returns a slice of at most `budget` records. The seeds are tried first, in order, and then the
-// targets of optional and one-to-many links, nearest first. Each candidate is admitted with all
-// that it requires, or not at all. A one-to-many link is given up if it outlasts `limits.patience`.
+// targets of optional and one-to-many links, nearest first. Each is admitted with its whole bundle,
+// or not at all. That's the record, all that it requires and all of its parts, and theirs in turn.
+// A one-to-many link is given up if it outlasts `limits.patience`.
 //
 // `neighbors` is called at most once for each record. If it fails, so does this call.
 pub fn extract<Id: Key + Copy + Owned, E>(

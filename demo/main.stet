@@ -40,6 +40,7 @@ fn describe(reason: Reason<Row>) -> Text {
     :required(from, name) => "required by {from} ({name})"
     :optional(from, name) => "optional for {from} ({name})"
     :one_to_many(from, name) => "one of the {name} of {from}"
+    :part(from, name) => "a part of {from} ({name})"
   }
 }
 

@@ -43,6 +43,7 @@ fn checked_slice(world: World) -> Slice<Int> {
   for id, record in slice.records {
     expect record.links == world.links[id]
     expect world.required(id).all(target => slice.records.has(target))
+    expect world.parts(id).all(target => slice.records.has(target))
     check_reason(world, slice, id)
   }
 
@@ -53,7 +54,7 @@ fn checked_slice(world: World) -> Slice<Int> {
   slice
 }
 
-// Only the seeds, the targets that are tried and what those require are read, and none twice.
+// Only the seeds, the targets that are tried and their bundles are read, and none twice.
 fn check_reads(world: World, tried: Set<Int>, asked: [Int]) {
   starts = world.seeds + tried.keys()
   expect starts.all(id => asked.has(id))
@@ -137,6 +138,7 @@ fn check_reason(world: World, slice: Slice<Int>, id: Int) {
     :required(from, name) => (from, world.links[from].has(:required(name, id)), 0)
     :optional(from, name) => (from, optional_in_reach(world, slice, from).has((name, id)), 1)
     :one_to_many(from, name) => (from, many_in_reach(world, slice, from).has((name, id)), 1)
+    :part(from, name) => (from, world.links[from].any(link => lists_part(link, name, id)), 0)
   }
 
   expect is_true
@@ -149,6 +151,10 @@ fn check_reason(world: World, slice: Slice<Int>, id: Int) {
   if added_distance == 1 and world.limits.required is some(most) {
     expect world.bundle(id).difference(Set.of(earlier)).size - 1 <= most
   }
+}
+
+fn lists_part(link: Link<Int>, name: Str, id: Int) -> Bool {
+  link is :parts(named, targets) and named == name and targets.has(id)
 }
 
 // A target that's within the limits, by a link that wasn't given up, is left out only if it's too

@@ -56,10 +56,12 @@ fn check(world: World) {
   expect slice.dropped_links == original.filter(link => not rows.has(link.to))
 }
 
+// Only required links count here, and not parts links.
 fn check_is_one_loop(world: World, ids: [Int]) {
   expect not ids.is_empty()
   for id in ids {
-    reachable = world.required(id).flat_map(target => world.bundle(target).keys())
+    reachable =
+      world.required(id).flat_map(target => reached(target, from => world.required(from)).keys())
     expect ids.all(other => reachable.has(other))
   }
 }

@@ -25,6 +25,7 @@ pub fn Sketch.world(self) -> World {
       :required(name, target) => :required(name, target)
       :optional(name, target) => :optional(name, target)
       :one_to_many(name, targets) => :one_to_many(name, targets.map(target => Int(target)))
+      :parts(name, targets) => :parts(name, targets.map(target => Int(target)))
     })
   }
 
@@ -82,8 +83,14 @@ pub fn World.optional(self, id: Int) -> List<(Text, Int)> {
   @links[id].filter_map(link => if link is :optional(name, target) { (name, target) } else { none })
 }
 
-// A record and all that it requires.
-pub fn World.bundle(self, id: Int) -> Set<Int> { reached(id, from => @required(from)) }
+pub fn World.parts(self, id: Int) -> List<Int> {
+  @links[id].flat_map(link => if link is :parts(_, targets) { copy targets } else { [] })
+}
+
+// A record, all that it requires and all of its parts, and theirs in turn.
+pub fn World.bundle(self, id: Int) -> Set<Int> {
+  reached(id, from => @required(from) + @parts(from))
+}
 
 pub fn reached(start: Int, next: fn(Int) -> List<Int>) -> Set<Int> {
   var found = Set.of([start])
