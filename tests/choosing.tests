@@ -1,6 +1,6 @@
 // Checks which records are chosen, against the rules in NOTES.md and against a plain model.
 
-import slices { GivenUpLink, Limits, Link, Reach, Shortfall, Slice }
+import slices { GivenUpLink, Limits, Link, Reach, Reason, Shortfall, Slice }
 import ./worlds { Sketch, World, crowded_world, random_world }
 
 test "a small world's slice keeps the rules" (sketch: Sketch) { check(sketch.world()) }
@@ -11,6 +11,11 @@ test "a larger world's slice keeps the rules" {
 
 test "a slice of long one-to-many links keeps the rules" {
   for seed in 0..300 { check(crowded_world(u64(seed))) }
+}
+
+test "a slice with parts keeps the rules" {
+  for seed in u64(0)..700 { check(random_world(seed).with_parts(seed)) }
+  for seed in u64(0)..300 { check(crowded_world(seed).with_parts(seed)) }
 }
 
 // Checks the world with patience off, and with each patience that's small enough to matter.
@@ -48,6 +53,7 @@ fn checked_slice(world: World) -> Slice<Int> {
   }
 
   check_seeds(world, slice)
+  check_bundles(world, slice)
   tried = check_candidates(world, slice)
   check_nothing_is_missed(world, slice)
   check_reads(world, tried, asked)
@@ -80,6 +86,32 @@ fn check_seeds(world: World, slice: Slice<Int>) {
   expect slice.refused_seeds == refused
   expect Set.of(slice.records.filter((_, record) => record.distance == 0).keys()) == admitted
   expect world.seeds.all(seed => slice.records.has(seed) != refused.has(seed))
+}
+
+// The slice is one bundle after another, each of them breadth first from a seed or a candidate.
+// The model queues every link's target, and skips those that are there by the time it gets to them.
+fn check_bundles(world: World, slice: Slice<Int>) {
+  var reasons = Map<Int, Reason<Int>>()
+  for first, record in slice.records {
+    if reasons.has(first) { continue }
+    expect record.reason is :seed | :optional(_, _) | :one_to_many(_, _)
+
+    var queue = Deque<(Int, Reason<Int>)>()
+    queue.push_back((first, record.reason))
+    while queue.pop_front() is some((id, reason)) {
+      if reasons.has(id) { continue }
+      reasons[id] = if world.seeds.has(id) { :seed } else { reason }
+      for link in world.links[id] {
+        if link is :required(name, target) { queue.push_back((target, :required(id, name))) }
+        if link is :parts(name, targets) {
+          for target in targets { queue.push_back((target, :part(id, name))) }
+        }
+      }
+    }
+  }
+
+  expect slice.records.keys() == reasons.keys()
+  expect slice.records.values().map(record => record.reason) == reasons.values()
 }
 
 // The model starts from what the seeds brought, and gives each target in reach one try, unless its

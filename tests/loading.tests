@@ -9,20 +9,35 @@ test "a larger world's slice loads" {
   for seed in 0..1000 { check(random_world(u64(seed))) }
 }
 
-// Each of the nine possible links among three records is absent, required or optional.
-test "every graph of three records loads" {
-  for shape in 0..3.pow(9) {
-    var world = World { links: [[], [], []], seeds: [0, 1, 2], budget: 3, limits: slices.Limits {} }
-    for pair in 0..9 {
-      match shape / 3.pow(pair) % 3 {
-        0 => {}
-        1 => world.links[pair / 3].push(:required("link", pair % 3))
-        else => world.links[pair / 3].push(:optional("link", pair % 3))
-      }
-    }
+test "a slice with parts loads" {
+  for seed in u64(0)..1000 { check(random_world(seed).with_parts(seed)) }
+}
 
+test "every graph of three records loads" {
+  for shape in 0..3.pow(9) { check(three_records(shape)) }
+}
+
+// If parts links counted, they'd put every other link on a loop. `check` doesn't count them.
+test "no graph of three records loads together or postpones a link because of parts" {
+  for shape in 0..3.pow(9) {
+    var world = three_records(shape)
+    for edit links in world.links { links.push(:parts("all", [0, 1, 2])) }
     check(world)
   }
+}
+
+// Each of the nine possible links among three records is absent, required or optional.
+fn three_records(shape: Int) -> World {
+  var world = World { links: [[], [], []], seeds: [0, 1, 2], budget: 3, limits: slices.Limits {} }
+  for pair in 0..9 {
+    match shape / 3.pow(pair) % 3 {
+      0 => {}
+      1 => world.links[pair / 3].push(:required("link", pair % 3))
+      else => world.links[pair / 3].push(:optional("link", pair % 3))
+    }
+  }
+
+  world
 }
 
 fn check(world: World) {

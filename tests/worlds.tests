@@ -63,6 +63,21 @@ pub fn crowded_world(seed: u64) -> World {
   world
 }
 
+// The same world, with parts links on some records. About half of the parts require their owner.
+pub fn World.with_parts(self, seed: u64) -> World {
+  var links = copy @links, rng = random.new(seed +% 1_000_000)
+  for at in 0..1 + rng.below(1 + links.size / 2) {
+    owner = rng.below(links.size)
+    targets = List.filled_by(rng.below(4), _ => rng.below(links.size))
+    links[owner].insert(rng.below(links[owner].size + 1), :parts("p{at}", targets))
+    for target in targets {
+      if rng.below(2) == 0 { links[target].push(:required("owner", owner)) }
+    }
+  }
+
+  World { ..self, links }
+}
+
 fn limits_of(limits: [Size?]) -> Limits {
   Limits {
     required: limits[0],
