@@ -64,6 +64,36 @@ fn fill_last_place() {
   require_equal("the parent's links given up", slice.given_up_links.size, 1)
 }
 
+// Record -1 leads to 0, which has a million parts, and then to -2, which has none.
+fn million_parts(id: Int) -> List<Link<Int>> {
+  if id == -1 { return [:one_to_many("things", [0, -2])] }
+  if id == 0 {
+    [:parts("pieces", List.filled_by(1_000_000, rank => rank + 1))]
+  } else {
+    []
+  }
+}
+
+fn try_million_parts() {
+  var asked = List<Int>()
+  passed = timed("a candidate with a million parts", [-1], 10, id => {
+    asked.push(id)
+    million_parts(id)
+  })
+
+  if passed.records.keys() != [-1, -2] { panic("the slice was {passed.records.keys()}") }
+  require_equal("the calls for a million parts", asked.size, 3)
+
+  refused = timed("a seed whose million parts don't fit", [0], 10, million_parts)
+  require_equal("the records without the seed", refused.records.size, 0)
+  require_equal("the size with parts", refused.refused_seeds[0].size, 1_000_001)
+  require_equal("the missing records", refused.refused_seeds[0].missing, 1_000_001)
+  require_equal("the room", refused.refused_seeds[0].room, 10)
+
+  whole = timed("a seed whose million parts just fit", [0], 1_000_001, million_parts)
+  require_equal("the steps for a million parts", whole.loading_order.size, 1_000_001)
+}
+
 fn main() {
   everyone = List.filled_by(size, id => id)
 
@@ -118,7 +148,18 @@ fn main() {
 
   require_equal("the links given up", impatient.given_up_links.size, size)
 
+  order = timed("parts that require their owner", [size - 1], size, id => {
+    if id == 0 { [:parts("lines", everyone)] } else { [:required("order", 0)] }
+  })
+
+  require_equal("the order's steps", order.loading_order.size, size)
+
+  nested = timed("a ring of parts", [0], size, id => [:parts("next", [(id + 1) % size])])
+  require_equal("the steps for a ring of parts", nested.loading_order.size, size)
+
+  try_million_parts()
   fill_last_place()
+  pass_over_many("candidates that require a record with many parts", _ => [:parts("all", everyone)])
   pass_over_many("candidates that require a long chain", chain)
   pass_over_many("candidates that require a wide record", _ => {
     everyone.map(other => :required("part", other))
