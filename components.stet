@@ -93,7 +93,7 @@ fn Search.enter(edit self, node: Size) {
   @marks[node] = :open(height)
   @open.push(node)
   @block_starts.push(height)
-  @pending.append(@edges[node].reversed().map(target => Pending { height, target }))
+  for target in reverse @edges[node] { @pending.push(Pending { height, target }) }
 }
 
 // Drops the last pending edge. If its target is open, it closes a loop, and joins the blocks on it.

@@ -30,6 +30,7 @@ fn load_steps<Id: Key + Copy + Owned>(records: Records<Id>) -> List<Step<Id>> {
 
   groups = groups_in_order(records)
   var steps = List<Step<Id>>(), loaded = Set<Id>()
+  loaded.reserve(records.size)
   for at, group in groups {
     invariant every step in steps { leaves_real_links(step, records) }
     invariant every id: Id { loaded.has(id) == is_loaded(id, steps) }
@@ -59,9 +60,14 @@ fn load_step<Id: Key + Copy + Owned>(
   claim result is not :fill_in(_) and leaves_real_links(result, records)
   claim every id: Id { is_among(id, loads_of(result)) == group.has(id) }
 
-  loads = group.map(id => Load { id, leave_empty: links_outside(id, records[id].links, loaded) })
+  if not is_loop(group, records) { return :load(load_of(group[0], loaded, records)) }
+  loads = group.map(id => load_of(id, loaded, records))
   prove every id: Id { is_among(id, loads) == group.has(id) }
-  if is_loop(group, records) { :load_together(loads) } else { :load(loads[0]) }
+  :load_together(loads)
+}
+
+fn load_of<Id: Key + Copy + Owned>(id: Id, loaded: Set<Id>, records: Records<Id>) -> Load<Id> {
+  Load { id, leave_empty: links_outside(id, records[id].links, target => loaded.has(target)) }
 }
 
 // The links that these steps leave empty, apart from those that lead out of the slice.
@@ -92,23 +98,23 @@ fn is_loop<Id: Key + Copy + Owned>(group: [Id], records: Records<Id>) -> Bool {
   records[id].links.any(link => link is :required(_, target) and target == id)
 }
 
-// A record's optional links whose targets aren't among `present`.
+// A record's optional links whose targets aren't present.
 fn links_outside<Id: Key + Copy + Owned>(
   id: Id,
   links: [Link<Id>],
-  present: Set<Id>,
+  is_present: pure fn(Id) -> Bool,
 ) -> List<Reference<Id>> {
   claim every reference in result {
-    reference.from == id and is_optional(reference, links) and not present.has(reference.to)
+    reference.from == id and is_optional(reference, links) and not is_present(reference.to)
   }
 
   claim every link in links {
-    if link is :optional(name, target) { present.has(target) or is_listed(result, name, target) }
+    if link is :optional(name, target) { is_present(target) or is_listed(result, name, target) }
   }
 
   var references = List<Reference<Id>>()
   for link in links {
-    if link is :optional(name, target) and not present.has(target) {
+    if link is :optional(name, target) and not is_present(target) {
       references.push(Reference { from: id, name, to: target })
     }
   }
@@ -120,7 +126,6 @@ fn dropped_links_of<Id: Key + Copy + Owned>(records: Records<Id>) -> List<Refere
   claim are_links_out(result, records)
 
   var dropped = List<Reference<Id>>()
-  present = Set.of(records.keys())
   for id, record in records {
     invariant every link in dropped { is_real(link, records) and not records.has(link.to) }
     invariant every link: Reference<Id> {
@@ -129,7 +134,7 @@ fn dropped_links_of<Id: Key + Copy + Owned>(records: Records<Id>) -> List<Refere
       }
     }
 
-    dropped.append(links_outside(id, record.links, present))
+    dropped.append(links_outside(id, record.links, target => records.has(target)))
   }
 
   dropped
