@@ -448,7 +448,7 @@ fn find_bundle<Id: Key + Copy + Owned, E>(
     grow_bundle(edit bundle, id, cache[id], records, room)
     proof stays_explained(bundle_before, bundle, done, cache_before, cache)
     proof stay_needed(bundle_before, [candidate], cache_before, cache)
-    proof requirements_are_needed(bundle_before, bundle, id, [candidate], cache)
+    proof brought_are_needed(bundle_before, bundle, id, [candidate], cache)
     done += 1
   }
 
@@ -477,10 +477,10 @@ fn grow_bundle<Id: Key + Copy + Owned>(
   records: Records<Id>,
   room: Int,
 ) {
-  claim keeps_keys(old bundle, bundle) and adds_requirements(old bundle, bundle, id, links)
+  claim keeps_keys(old bundle, bundle) and adds_brought(old bundle, bundle, id, links)
   claim bundle.size > room or are_met(links, bundle, records)
   claim every other, _ in bundle {
-    (old bundle).has(other) or (is_required(other, links) and not records.has(other))
+    (old bundle).has(other) or (is_brought(other, links) and not records.has(other))
   }
 
   for link in links {

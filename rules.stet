@@ -2,11 +2,15 @@
 
 part of slices
 
-// No record lacks one that it requires.
+// No record lacks one that it requires, or any of its parts.
 pub spec fn is_complete<Id: Key>(records: Map<Id, Record<Id>>) -> Bool {
   every _, record in records {
     every link in record.links {
-      if link is :required(_, target) { records.has(target) }
+      match link {
+        :required(_, target) => records.has(target)
+        :parts(_, targets) => every target in targets { records.has(target) }
+        :optional(_, _) | :one_to_many(_, _) => true
+      }
     }
   }
 }
@@ -400,7 +404,7 @@ spec fn misses_in_a_row(outcomes: [Bool?]) -> Int {
   if last == true { 0 } else { misses_in_a_row(outcomes[..outcomes.size - 1]) + 1 }
 }
 
-// With all that it requires, it would take the slice over its budget, or is over the limit.
+// Its bundle would take the slice over its budget, or is over the limit.
 spec fn is_too_large<Id: Key + Copy>(
   id: Id,
   records: Map<Id, Record<Id>>,
@@ -413,7 +417,7 @@ spec fn is_too_large<Id: Key + Copy>(
     or (limits.required is some(most) and need_more_than(most + 1, [id], known))
 }
 
-// The starts and all that they require are more than `most` records.
+// The starts' bundles together are more than `most` records.
 spec fn need_more_than<Id: Key>(most: Int, starts: [Id], known: LinkCache<Id>) -> Bool {
   opaque
   every ids: List<Id> {
@@ -461,7 +465,7 @@ spec fn optional_count<Id: Key>(links: [Link<Id>]) -> Int {
   links.count(link => link is :optional(_, _))
 }
 
-// These are the starts and all that they require, directly or not, once each and with nothing else.
+// These are the records of the starts' bundles, once each and with nothing else.
 spec fn is_closure<Id: Key>(ids: [Id], starts: [Id], known: LinkCache<Id>) -> Bool {
   opaque
   has_no_repeats(ids)
@@ -470,7 +474,7 @@ spec fn is_closure<Id: Key>(ids: [Id], starts: [Id], known: LinkCache<Id>) -> Bo
     and every id in ids { known.has(id) and is_needed(id, starts, known) }
 }
 
-// Any set of records that has the starts, and lacks nothing that it requires, has this one.
+// Any set of records that has the starts, and lacks no requirement or part, has this one.
 spec fn is_needed<Id: Key>(id: Id, starts: [Id], known: LinkCache<Id>) -> Bool {
   opaque
   every ids: List<Id> {
@@ -478,13 +482,17 @@ spec fn is_needed<Id: Key>(id: Id, starts: [Id], known: LinkCache<Id>) -> Bool {
   }
 }
 
-// All that these records are known to require is among them.
+// All the known requirements and parts of these records are among them.
 spec fn is_closed<Id: Key>(ids: [Id], known: LinkCache<Id>) -> Bool {
   opaque
   every id in ids {
     if known.has(id) {
       every link in known[id] {
-        if link is :required(_, target) { ids.has(target) }
+        match link {
+          :required(_, target) => ids.has(target)
+          :parts(_, targets) => has_all(ids, targets)
+          :optional(_, _) | :one_to_many(_, _) => true
+        }
       }
     }
   }

@@ -159,7 +159,7 @@ pub fn extract<Id: Key + Copy + Owned, E>(
     }
   }
 
-  // A candidate that fits is never left out, unless all that it requires is over the limit, or
+  // A candidate that fits is never left out, unless its whole bundle is over the limit, or
   // each link that leads to it is listed as given up.
   claim if succeeds {
     any known: Map<Id, List<Link<Id>>> {

@@ -2,7 +2,7 @@
 
 part of slices
 
-// All that a bundle's records require is in the bundle or in `records`.
+// The requirements and parts of a bundle's records are all in the bundle or in `records`.
 spec fn is_whole<Id: Key>(
   bundle: Map<Id, Reason<Id>>,
   records: Records<Id>,
@@ -11,7 +11,7 @@ spec fn is_whole<Id: Key>(
   every id, _ in bundle { is_covered(id, bundle, records, cache) }
 }
 
-// A record's links have been read, and all that it requires is in the bundle or in `records`.
+// A record's links have been read, and its requirements and parts are in the bundle or `records`.
 spec fn is_covered<Id: Key>(
   id: Id,
   bundle: Map<Id, Reason<Id>>,
@@ -27,8 +27,17 @@ spec fn are_met<Id: Key>(
   records: Records<Id>,
 ) -> Bool {
   every link in links {
-    if link is :required(_, target) { records.has(target) or bundle.has(target) }
+    match link {
+      :required(_, target) => records.has(target) or bundle.has(target)
+      :parts(_, targets) => every target in targets { records.has(target) or bundle.has(target) }
+      :optional(_, _) | :one_to_many(_, _) => true
+    }
   }
+}
+
+// These links require the record, or list it as a part.
+spec fn is_brought<Id: Key>(id: Id, links: [Link<Id>]) -> Bool {
+  is_required(id, links) or any link in links { link is :parts(_, targets) and targets.has(id) }
 }
 
 // Every link that's been kept is as the neighbor function gave it.
@@ -82,7 +91,7 @@ proof fn stay_needed<Id: Key, V>(
   claim are_needed(found, starts, after)
 }
 
-proof fn requirements_are_needed<Id: Key>(
+proof fn brought_are_needed<Id: Key>(
   before: Map<Id, Reason<Id>>,
   after: Map<Id, Reason<Id>>,
   id: Id,
@@ -90,7 +99,7 @@ proof fn requirements_are_needed<Id: Key>(
   cache: LinkCache<Id>,
 ) {
   require before.has(id), cache.has(id), are_needed(before, starts, cache)
-  require every other, _ in after { before.has(other) or is_required(other, cache[id]) }
+  require every other, _ in after { before.has(other) or is_brought(other, cache[id]) }
   claim are_needed(after, starts, cache)
 }
 

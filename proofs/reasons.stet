@@ -2,7 +2,16 @@
 
 part of slices
 
-// The bundle starts with its candidate, and each other record is required by an earlier one.
+// The reason names the source, and one of its required or parts links that leads to `id`.
+spec fn is_brought_by<Id: Key>(id: Id, reason: Reason<Id>, source: Id, links: [Link<Id>]) -> Bool {
+  match reason {
+    :required(from, name) => from == source and is_required_as(name, id, links)
+    :part(from, name) => from == source and is_part_as(name, id, links)
+    else => false
+  }
+}
+
+// The bundle starts with its candidate, and each other record is brought by an earlier one.
 spec fn is_explained<Id: Key + Copy>(
   bundle: Map<Id, Reason<Id>>,
   candidate: Id,
@@ -15,16 +24,14 @@ spec fn is_explained<Id: Key + Copy>(
     and bundle.value_at(0) == reason
     and every at in 1..bundle.size {
       any earlier in 0..at {
-        bundle.value_at(at) is :required(from, name)
-          and from == bundle.key_at(earlier)
-          and cache.has(from)
-          and is_required_as(name, bundle.key_at(at), cache[from])
+        from = bundle.key_at(earlier)
+        cache.has(from) and is_brought_by(bundle.key_at(at), bundle.value_at(at), from, cache[from])
       }
     }
 }
 
-// The bundle has only gained records that these links require.
-spec fn adds_requirements<Id: Key + Copy>(
+// The bundle has only gained records that these links bring.
+spec fn adds_brought<Id: Key + Copy>(
   before: Map<Id, Reason<Id>>,
   after: Map<Id, Reason<Id>>,
   id: Id,
@@ -33,9 +40,7 @@ spec fn adds_requirements<Id: Key + Copy>(
   before.size <= after.size
     and (every at in 0..before.size { after.value_at(at) == before.value_at(at) })
     and every at in before.size..after.size {
-      after.value_at(at) is :required(from, name)
-        and from == id
-        and is_required_as(name, after.key_at(at), links)
+      is_brought_by(after.key_at(at), after.value_at(at), id, links)
     }
 }
 
@@ -53,7 +58,7 @@ spec fn ends_with<Id: Key + Copy>(
   }
 }
 
-// The candidate has been added, and after it only records that are required.
+// The candidate has been added, and after it only requirements and parts.
 spec fn adds_bundle<Id: Key + Copy>(
   before: Records<Id>,
   after: Records<Id>,
@@ -69,15 +74,24 @@ spec fn adds_bundle<Id: Key + Copy>(
     and after.value_at(before.size).distance == distance
     and every at in before.size + 1..after.size {
       any earlier in 0..at {
-        after.value_at(at).reason is :required(from, name)
-          and from == after.key_at(earlier)
-          and is_required_as(name, after.key_at(at), after.value_at(earlier).links)
+        brings(after, earlier, at)
           and after.value_at(at).distance == after.value_at(earlier).distance
       }
     }
 }
 
-// The seed's record has been marked as a seed, or added as one with what it requires.
+// By its reason, the record at one position is a requirement or a part of the one at the other.
+spec fn brings<Id: Key>(records: Records<Id>, earlier: Int, at: Int) -> Bool {
+  0 <= earlier < at < records.size
+    and is_brought_by(
+      records.key_at(at),
+      records.value_at(at).reason,
+      records.key_at(earlier),
+      records.value_at(earlier).links,
+    )
+}
+
+// The seed's record has been marked as a seed, or added as one with its bundle.
 spec fn marks_seed<Id: Key + Copy>(before: Records<Id>, after: Records<Id>, seed: Id) -> Bool {
   opaque
   if not before.has(seed) { return adds_bundle(before, after, seed, Reason<Id>.seed, 0) }
@@ -90,17 +104,13 @@ spec fn marks_seed<Id: Key + Copy>(before: Records<Id>, after: Records<Id>, seed
   }
 }
 
-// Each record is a seed, or is required by an earlier one.
+// Each record is a seed, or is brought by an earlier one.
 spec fn are_seeded<Id: Key + Copy>(records: Records<Id>, seeds: [Id]) -> Bool {
   opaque
   every at in 0..records.size {
     records.value_at(at).distance == 0 and match records.value_at(at).reason {
       :seed => seeds.has(records.key_at(at))
-      :required(from, name) => any earlier in 0..at {
-        from == records.key_at(earlier)
-          and is_required_as(name, records.key_at(at), records.value_at(earlier).links)
-      }
-      else => false
+      else => any earlier in 0..at { brings(records, earlier, at) }
     }
   }
 }
@@ -115,7 +125,7 @@ proof fn stays_explained<Id: Key + Copy>(
   require done < before.size, cache.has(before.key_at(done))
   require keeps_keys(before, after), keeps_entries(cache_before, cache)
   require is_explained(before, before.key_at(0), before.value_at(0), cache_before)
-  require adds_requirements(before, after, before.key_at(done), cache[before.key_at(done)])
+  require adds_brought(before, after, before.key_at(done), cache[before.key_at(done)])
   claim is_explained(after, before.key_at(0), before.value_at(0), cache)
 }
 
