@@ -42,20 +42,69 @@ set lead_id of sales to bo
 An id can be of any type that can be a Map's key and owns its data, such as Text but not Str. demo/main.stet uses a table and a key, and also shows reasons, a refused seed and a loop of required links.
 
 ## How records are chosen
-The budget is a number of records. The seeds are tried first, in order. Then come the targets of optional and one-to-many links, nearest first, in the order that your function lists them. Each candidate is admitted with all that it requires, or else passed over.
+The budget is a number of records. The seeds are tried first, in order. Then come the targets of optional and one-to-many links, nearest first, in the order that your function lists them. Each candidate is admitted with its whole bundle, or else passed over.
+
+A record's *bundle* is the record, all that it requires and all of its parts, and theirs in turn. They come in breadth first, by each record's required and parts links in the order listed, and the first link to reach a record gives its reason.
 
 A record's *distance* is the number of optional and one-to-many links that led to it from a seed. Apart from `patience`, every limit is off unless you set it.
 
 | Link | Meaning | Limits |
 |-|-|-|
-| `:required(name, id)` | The record can't exist without the target. | `required` is the most new records that a candidate may bring with it. Seeds are exempt. |
+| `:required(name, id)` | The record can't exist without the target. | `required` is the most new records that a candidate may bring with it, parts included. Seeds are exempt. |
 | `:optional(name, id)` | The record refers to the target, but that can be left empty. | `optional.depth` follows them only from records at less than that distance. `optional.fan_out` tries only a record's first few. |
 | `:one_to_many(name, ids)` | The targets belong to the record. If they refer back to it, say so in their own links. | `one_to_many.depth` is as above. `one_to_many.fan_out` tries only a link's first few targets. `patience` gives a link up after that many misses in a row. |
+| `:parts(name, ids)` | As for one-to-many, but the record is never in the slice without all of the targets. | Parts count toward `required`. No depth, fan-out or patience cuts the list short. |
 
-`patience` is 100 unless you set another number, as in `Limits { patience: 20 }`, or turn it off with `Limits { patience: none }`. With 0, no target of a one-to-many link is tried. It doesn't apply to seeds, required links or optional links.
+`patience` is 100 unless you set another number, as in `Limits { patience: 20 }`, or turn it off with `Limits { patience: none }`. With 0, no target of a one-to-many link is tried. It doesn't apply to seeds, or to the other kinds of link.
 - Each one-to-many link of each record counts its own misses. A target that's tried and passed over, for the budget or for `required`, adds one. One that's tried and admitted sets the count back to 0. One that's already in the slice, or has had its try, leaves it alone.
 - If a target is about to be tried and the count has reached the patience, the link is *given up*, and the search goes on with the next link. The remaining targets aren't read or tried through it, but another link may still bring them in.
 - A link isn't given up if it has nothing left to try within its depth and fan-out, or if the slice is full.
+
+## Records with parts
+An order with half of its lines has the wrong total, so make the lines its parts:
+
+```stet
+import local/slices { Link }
+
+fn links_of(id: Text) -> List<Link<Text>> {
+  match id {
+    "order" => [:required("customer_id", "ann"), :parts("lines", ["line 1", "line 2"])]
+    "line 1" | "line 2" => [:required("order_id", "order")]
+    else => []
+  }
+}
+
+fn main() {
+  slice = slices.extract<Text>(["line 1"], 4, links_of)
+  for step in slice.loading_order {
+    for load in step.loads() { Console.print("insert {load.id}") }
+  }
+
+  if slice.records["line 2"].reason is :part(owner, name) {
+    Console.print("line 2 is one of the {name} of {owner}")
+  }
+
+  smaller = slices.extract<Text>(["line 1"], 3, links_of)
+  for seed, shortfall in smaller.refused_seeds { Console.print("left out {seed}: {shortfall}") }
+}
+```
+
+One line brings its order, and so the other line. With a budget of 3, none of them gets in:
+
+```text
+insert ann
+insert order
+insert line 1
+insert line 2
+line 2 is one of the lines of order
+left out line 1: needs 4 records (4 new, with room for 3)
+```
+
+- **Choose parts** if the record is wrong without every one of its children, and you'd rather leave it out than have only some.
+- **Choose one-to-many** if a sample will do, as with a customer's orders. If those were parts, any order would bring its customer, and so all of her other orders.
+- **Choose required or optional** if the record itself holds the target's key. Only those two decide the loading order. If an order required its lines, they'd be a loop that has to load together. A parts link is never left empty, filled in or dropped.
+
+A part doesn't bring its owner unless its own links say so. It has its owner's distance, unless it was already in the slice, and its own links are followed like any record's. A list of parts may be empty, repeat a target or name its own record, and parts may be shared or form loops. Each record counts once.
 
 ## What you get
 | Field | What it holds |
@@ -70,30 +119,30 @@ A record's *distance* is the number of optional and one-to-many links that led t
 Your function is called at most once for each record. A slice of 200,000 records takes about half a second, apart from those calls. What doesn't fit costs more:
 - While any room is left, candidates are read in case they fit. A one-to-many link passes over at most `patience` of them, and as many again after each one that it admits. So if a million children each need two records, a budget of 10 makes 109 calls, and with patience off it makes 1,000,005. Either way, your function lists all the children's ids, and the slice keeps that list.
 - Patience isn't a limit on all the calls together. Every one-to-many link can use the whole of it, and every optional link is tried unless you set `optional.depth` or `optional.fan_out`.
-- A candidate's requirements are read until they outgrow the room that's left. Many such candidates take time in proportion to their number times the budget, unless you set `required`. Then each costs at most one pass over its own links, and over those of `required` other records.
-- A refused seed's requirements are read to their end, to find its size. To stop that, have your function fail. Each refused seed is measured separately, so the time is their number times their size: about 12 s if all 20,000 records of a chain are seeds.
+- A candidate's bundle is read until it outgrows the room that's left, so one with a million parts is passed over without reading any of them. Many such candidates take time in proportion to their number times the budget, unless you set `required`. Then each costs at most one pass over its own links and lists of parts, and over those of `required` other records.
+- A refused seed's bundle is read to its end, to find its size. To stop that, have your function fail. Each refused seed is measured separately, so the time is their number times their size: about 12 s if all 20,000 records of a chain are seeds, and about 2 s if all 5,000 lines of one order are.
 
 ## What's proved
 These hold for every slice that's returned, whatever the seeds, budget, limits and links. They're the claims of `extract`, whose terms are in rules.stet.
 
 The records:
-- No record lacks one that it requires.
+- No record lacks one that it requires, or any of its parts.
 - The slice has no more records than the budget.
 - Every seed is either in the slice or among the refused seeds, and never both.
 - Each record's reason is true: it's a seed, or the named link of an earlier record leads to it, within the depth and fan-out. Its distance is right for that path.
 
 The loading order:
 - It loads each record of the slice exactly once, and no step refers to a record that isn't there yet.
-- Records load together only if each requires all the others, directly or not. One that's alone in such a step requires itself.
+- Records load together only if each requires all the others, directly or not, by required links alone. One that's alone in such a step requires itself.
 - A record leaves empty just those of its optional links whose targets aren't loaded yet.
 - Each of those links is filled in afterward if its target is in the slice, and nothing else is filled in.
 - `dropped_links` has just the optional links that lead out of the slice.
 
 If your function changes nothing and uses no ports:
 - Each record's `links` are the ones that your function gives.
-- A seed that fits is never refused. One is refused only if it and the seeds admitted before it, with all that they require, are more than the budget.
-- A refused seed's `size`, `missing` and `room` are exact.
-- A target within the depth and fan-out is left out only if it wouldn't fit in the finished slice, or requires more than `required` records in all, or each link that leads to it within those limits is listed as given up.
+- A seed that fits is never refused. One is refused only if it and the seeds admitted before it, with their bundles, are more than the budget.
+- A refused seed's `size`, `missing` and `room` are exact, with parts counted.
+- A target within the depth and fan-out is left out only if it wouldn't fit in the finished slice, or has more than `required` other records in its whole bundle, or each link that leads to it within those limits is listed as given up.
 - A link is listed as given up only if a patience is set. It's a one-to-many link of a record in the slice. Within its depth and fan-out, it has `patience` different targets that are too large in one of those two ways, and at least one other.
 
 Each time that a one-to-many link is followed (these are the claims of `follow`, in choosing.stet):
@@ -109,15 +158,16 @@ Each time that a one-to-many link is followed (these are the claims of `follow`,
 ### What's only tested
 On examples, and on generated databases against plain models and a pretend database:
 - Each candidate gets one try, nearest first, and `required` limits just the new records that it brings.
+- A bundle comes in breadth first, and the first link to reach a record gives its reason.
 - If no link is given up, the slice is the one that you'd get with patience off.
 - `given_up_links` has each link that was given up once, in order, and no other.
 - Every seed in the slice has the reason `:seed`.
-- Your function is called at most once for each record, and only for the seeds, the targets that are tried and what those require.
-- A link is postponed only if it's on a loop, and fill-ins come after all the loads.
+- Your function is called at most once for each record, and only for the seeds, the targets that are tried and their bundles.
+- A link is postponed only if it's on a loop of required and optional links, so never on one that needs a parts link to close it. Fill-ins come after all the loads.
 
 On examples alone:
 - Your function's failure reaches you.
 - Patience is 100 by default.
 - A candidate is read no further than `required` and the room that's left allow.
-- The shapes in test/large.stet don't take quadratic time. Those under "What it costs" can, even with `required` set if many candidates lead to one record with very many links.
-- The example above runs in another project, which doesn't have to repeat these proofs (test/importer.sh).
+- The shapes in test/large.stet don't take quadratic time. Those under "What it costs" can, even with `required` set if many candidates lead to one record with very many links or parts.
+- The examples above run in another project, which doesn't have to repeat these proofs (test/importer.sh).
