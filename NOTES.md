@@ -1,20 +1,26 @@
 # Notes
 
 ## Open questions
-None.
+The ticket on exclusions doesn't say what becomes of a record that requires an excluded one, or has
+one as a part, directly or not.
+- Should it be in the slice? It's kept out, since rules 1 and 11 must hold. As a seed, it's listed as
+  kept out whatever the budget.
+- Is it a miss for a one-to-many link? It is, since it has to be tried and read to find that out, and
+  rule 8 limits such tries. Only a target that's itself excluded is skipped for free.
 
 ## Rules that must always hold
 1. No record in my slice lacks a record that it requires.
 2. My slice never has more records than my budget.
-3. Each of my seeds is in the slice, or else I'm told exactly how many records it needs, parts
-   included. A seed that fits with its parts is never refused.
+3. Each of my seeds is in the slice, or is refused with exactly how many records it needs, parts
+   included, or is listed as kept out, and only one of those. A seed that fits with its parts is
+   never refused, and nor is one that my exclusions keep out.
 4. If I follow the loading order, I load every record once, and never refer to one that isn't
    there yet. Only the records of a loop of required links have to load together.
 5. When loading ends, every optional link between two records of my slice is in place.
 6. Each record's reason is true, and leads back to one of my seeds within my limits.
 7. A record within my depth and fan-out is left out only if it's too large for my budget, or was
-   over my `required` limit when it was tried, or each link that leads to it is listed as given up.
-   Both sizes count parts.
+   over my `required` limit when it was tried, or each link that leads to it is listed as given up,
+   or my exclusions keep it out. Both sizes count parts.
 8. With a patience set, no one-to-many link has more of its targets tried and passed over in a row
    than my patience, however many it lists.
 9. If my patience stops a link early, I'm told which link, and I'm never told so of a link that it
@@ -23,6 +29,8 @@ None.
 11. No record in my slice lacks any of its parts, however it came to be there.
 12. A loop that needs a parts link to close it never makes my records load together, or postpones an
     optional link.
+13. No record that I exclude is ever in my slice, or ever read.
+14. My exclusions keep a record out only if its bundle has an excluded record.
 
 ## Other rules
 - Size is a count of records.
@@ -39,7 +47,13 @@ None.
 - A record is tried as a candidate only once. One that's passed over for the `required` limit can
   still come in later, as a requirement or a part of another.
 - A fan-out counts the targets as they're listed, including those that are already in the slice or
-  don't fit.
+  don't fit, and those that are excluded.
+- A one-to-many link skips an excluded target without a try. That leaves its count of misses alone,
+  and a link with only such targets left isn't given up.
+- A bundle is read no further once one of its links is found to bring an excluded record.
+- Seeds that are kept out are listed once each, in the order of the seeds, and use none of the budget.
+- An optional link to a record that's kept out is left empty, and listed as dropped.
+- The exclusions may come in any order, repeat an id, or name one that doesn't exist.
 - Two one-to-many links of one record count their misses apart even if they have the same name. If
   both are given up, that record and name are listed twice.
 - A link that was given up stays listed, even if other links then bring in the rest of its targets
