@@ -11,28 +11,36 @@ type LinkCache<Id: Key> = Map<Id, List<Link<Id>>>
 // An optional or one-to-many link to follow, with those of its targets that are within the limits.
 data Lead<Id> { reason: Reason<Id>, candidates: List<Id> }
 
-// Returns the seeds that didn't fit.
+// How the search for a bundle ended. One that's `too_large` may have an excluded record further on.
+type Search<Id: Key> = found(Map<Id, Reason<Id>>) | too_large | kept_out
+
+type SeedOutcome = admitted | refused(Shortfall) | kept_out
+
+// Returns the seeds that didn't fit, and those that the exclusions keep out.
 fn admit_seeds<Id: Key + Copy + Owned, E>(
   edit records: Records<Id>,
   seeds: [Id],
   budget: Size,
+  excluded: Set<Id>,
   edit cache: LinkCache<Id>,
   neighbors: fn(Id) -> List<Link<Id>> fails E,
-) -> Map<Id, Shortfall> fails E {
+) -> (Map<Id, Shortfall>, List<Id>) fails E {
   proved require records.is_empty()
   claim if succeeds { records.size <= budget and is_complete(records) }
   claim if succeeds { is_cached(records, cache) and are_seeded(records, seeds) }
-  claim if succeeds { are_true_refusals(result, seeds, budget, cache) }
-  claim if succeeds { refuses_only_misfits(result, seeds, budget, cache) }
+  claim if succeeds { are_true_refusals(result.0, seeds, budget, cache) }
+  claim if succeeds { refuses_only_misfits(result.0, seeds, budget, cache) }
   claim if succeeds {
-    every seed in seeds { records.has(seed) or result.has(seed) }
+    every seed in seeds {
+      records.has(seed) or result.0.has(seed) or result.1.has(seed)
+    }
   }
 
   claim if succeeds and is_faithful(old records, old cache, neighbors) {
     is_faithful(records, cache, neighbors)
   }
 
-  var refused = Map<Id, Shortfall>()
+  var refused = Map<Id, Shortfall>(), kept_out = Set<Id>()
   for at, seed in seeds {
     // The records are just what the admitted seeds need, so the room that's left is the true room.
     invariant are_settled(seeds[..at], records, refused, budget, cache)
@@ -40,9 +48,12 @@ fn admit_seeds<Id: Key + Copy + Owned, E>(
     spec records_before = records
     spec refused_before = refused
     spec cache_before = cache
-    if not refused.has(seed)
-        and admit_seed(edit records, seed, budget, edit cache, neighbors) is some(shortfall) {
-      refused[seed] = shortfall
+    if not refused.has(seed) and not kept_out.has(seed) {
+      match admit_seed(edit records, seed, budget, excluded, edit cache, neighbors) {
+        :admitted => {}
+        :refused(shortfall) => refused[seed] = shortfall
+        :kept_out => kept_out.add(seed)
+      }
     }
 
     proof stay_seeded(records_before, records, seed, seeds)
@@ -55,26 +66,27 @@ fn admit_seeds<Id: Key + Copy + Owned, E>(
   }
 
   proof refused_seeds_are_misfits(refused, seeds, budget, cache)
-  refused
+  (refused, kept_out.into_list())
 }
 
-// Admits a seed with its bundle, or else returns why it doesn't fit.
+// Admits a seed with its bundle, or else returns why it can't.
 fn admit_seed<Id: Key + Copy + Owned, E>(
   edit records: Records<Id>,
   seed: Id,
   budget: Size,
+  excluded: Set<Id>,
   edit cache: LinkCache<Id>,
   neighbors: fn(Id) -> List<Link<Id>> fails E,
-) -> Shortfall? fails E {
+) -> SeedOutcome fails E {
   proved require records.size <= budget and is_complete(records) and is_cached(records, cache)
   claim if succeeds {
     records.size <= budget and is_complete(records) and is_cached(records, cache)
   }
 
   claim keeps_entries(old cache, cache)
-  claim if succeeds and result is none { adds_just(seed, old records, records, cache) }
-  claim if succeeds and result is none { marks_seed(old records, records, seed) }
-  claim if succeeds and result is some(shortfall) {
+  claim if succeeds and result is :admitted { adds_just(seed, old records, records, cache) }
+  claim if succeeds and result is :admitted { marks_seed(old records, records, seed) }
+  claim if succeeds and result is :refused(shortfall) {
     identical(records, old records)
       and falls_short(shortfall, seed, records, budget - records.size, cache)
   }
@@ -85,38 +97,50 @@ fn admit_seed<Id: Key + Copy + Owned, E>(
 
   if edit records.get(seed) is some(record) {
     record.reason = :seed
-    return none
+    return :admitted
   }
 
+  if excluded.has(seed) { return :kept_out }
   room = budget - records.size
-  bundle = find_bundle(seed, :seed, records, room, edit cache, neighbors)
-    else return measure_shortfall(seed, records, room, edit cache, neighbors)
+  bundle = match find_bundle(seed, :seed, records, room, excluded, edit cache, neighbors) {
+    :found(found) => found
+    :too_large => return measure_shortfall(seed, records, room, excluded, edit cache, neighbors)
+    :kept_out => return :kept_out
+  }
 
   admit(edit records, bundle, 0, cache)
   proof bundle_is_added(old records, records, bundle, seed, Reason<Id>.seed, 0, cache)
-  none
+  :admitted
 }
 
-// Follows a seed's required and parts links to their end, however far past the budget that is.
+// Follows a seed's required and parts links to their end, however far past the budget that is. If
+// they lead to an excluded record, no budget would help, so the seed is kept out and not refused.
 fn measure_shortfall<Id: Key + Copy + Owned, E>(
   seed: Id,
   records: Records<Id>,
   room: Size,
+  excluded: Set<Id>,
   edit cache: LinkCache<Id>,
   neighbors: fn(Id) -> List<Link<Id>> fails E,
-) -> Shortfall fails E {
+) -> SeedOutcome fails E {
   proved require cannot_fit(seed, records, room, cache)
   claim keeps_entries(old cache, cache)
-  claim if succeeds { falls_short(result, seed, records, room, cache) }
+  claim if succeeds and result is :refused(shortfall) {
+    falls_short(shortfall, seed, records, room, cache)
+  }
+
   claim if succeeds and is_true_cache(old cache, neighbors) { is_true_cache(cache, neighbors) }
 
-  whole = find_bundle(seed, :seed, Map(), Int.max_value(), edit cache, neighbors)
-    else panic("no bundle can outgrow the largest Int")
+  whole = match find_bundle(seed, :seed, Map(), Int.max_value(), excluded, edit cache, neighbors) {
+    :found(found) => found
+    :too_large => panic("no bundle can outgrow the largest Int")
+    :kept_out => return :kept_out
+  }
 
   needed = whole.keys()
   proof whole_bundle_is_closure(whole, seed, cache)
   proof was_closed(needed, old cache, cache)
-  Shortfall { size: needed.size, missing: needed.count(id => not records.has(id)), room }
+  :refused(Shortfall { size: needed.size, missing: needed.count(id => not records.has(id)), room })
 }
 
 // Follows the optional and one-to-many links of each record in turn, including those that it
@@ -127,6 +151,7 @@ fn admit_neighbors<Id: Key + Copy + Owned, E>(
   seeds: [Id],  // Only the claims use these.
   budget: Size,
   limits: Limits,
+  excluded: Set<Id>,
   edit cache: LinkCache<Id>,
   neighbors: fn(Id) -> List<Link<Id>> fails E,
 ) -> List<GivenUpLink<Id>> fails E {
@@ -191,6 +216,7 @@ fn admit_neighbors<Id: Key + Copy + Owned, E>(
         seeds,
         budget,
         limits,
+        excluded,
         edit cache,
         neighbors,
       )
@@ -204,8 +230,8 @@ fn admit_neighbors<Id: Key + Copy + Owned, E>(
   given_up
 }
 
-// Tries those of one link's candidates that are new, until the slice is full. Returns the link if
-// it's given up before then.
+// Tries those of one link's candidates that are new and not excluded, until the slice is full.
+// Returns the link if it's given up before then.
 fn follow<Id: Key + Copy + Owned, E>(
   edit records: Records<Id>,
   edit passed_over: Set<Id>,
@@ -214,6 +240,7 @@ fn follow<Id: Key + Copy + Owned, E>(
   seeds: [Id],  // Only the claims use these.
   budget: Size,
   limits: Limits,
+  excluded: Set<Id>,
   edit cache: LinkCache<Id>,
   neighbors: fn(Id) -> List<Link<Id>> fails E,
 ) -> GivenUpLink<Id>? fails E {
@@ -279,7 +306,7 @@ fn follow<Id: Key + Copy + Owned, E>(
     }
 
     if records.size == budget { break }
-    if records.has(candidate) or passed_over.has(candidate) { continue }
+    if records.has(candidate) or passed_over.has(candidate) or excluded.has(candidate) { continue }
     if lead.reason is :one_to_many(from, name) and not is_under(misses, limits.patience) {
       proof misses_outlast_patience(missed, candidate, lead, source, records, budget, limits, cache)
       return GivenUpLink { from, name }
@@ -294,6 +321,7 @@ fn follow<Id: Key + Copy + Owned, E>(
       distance,
       budget,
       limits,
+      excluded,
       edit cache,
       neighbors,
     )
@@ -314,7 +342,8 @@ fn follow<Id: Key + Copy + Owned, E>(
   none
 }
 
-// Admits a candidate with its bundle, unless that's too much. Returns whether it did.
+// Admits a candidate with its bundle, unless that's too much or has an excluded record. Returns
+// whether it did.
 fn admit_candidate<Id: Key + Copy + Owned, E>(
   edit records: Records<Id>,
   candidate: Id,
@@ -322,6 +351,7 @@ fn admit_candidate<Id: Key + Copy + Owned, E>(
   distance: Size,
   budget: Size,
   limits: Limits,
+  excluded: Set<Id>,
   edit cache: LinkCache<Id>,
   neighbors: fn(Id) -> List<Link<Id>> fails E,
 ) -> Bool fails E {
@@ -346,7 +376,8 @@ fn admit_candidate<Id: Key + Copy + Owned, E>(
   }
 
   room = limits.largest_bundle(budget - records.size)
-  if find_bundle(candidate, reason, records, room, edit cache, neighbors) is some(bundle) {
+  if find_bundle(candidate, reason, records, room, excluded, edit cache, neighbors)
+      is :found(bundle) {
     admit(edit records, bundle, distance, cache)
     proof bundle_is_added(old records, records, bundle, candidate, reason, distance, cache)
     true
@@ -403,32 +434,35 @@ fn is_under(count: Size, limit: Size?) -> Bool {
 }
 
 // Returns a candidate and all that its required and parts links lead to, directly or not, apart
-// from what's in `records`. It gives up as soon as it knows of more than `room` of them, so as to
-// read no more than it must.
+// from what's in `records`. It gives up as soon as it knows of more than `room` of them, or of one
+// that's excluded, so as to read no more than it must.
 fn find_bundle<Id: Key + Copy + Owned, E>(
   candidate: Id,
   take reason: Reason<Id>,
   records: Records<Id>,
   room: Int,
+  excluded: Set<Id>,
   edit cache: LinkCache<Id>,
   neighbors: fn(Id) -> List<Link<Id>> fails E,
-) -> Map<Id, Reason<Id>>? fails E {
+) -> Search<Id> fails E {
   proved require not records.has(candidate)
-  claim if succeeds and result is some(found) {
+  claim if succeeds and result is :found(found) {
     found.has(candidate) and found.size <= room and is_whole(found, records, cache)
   }
 
   claim if succeeds and is_true_cache(old cache, neighbors) { is_true_cache(cache, neighbors) }
   claim keeps_entries(old cache, cache)
 
-  claim if succeeds and result is some(found) { is_explained(found, candidate, old reason, cache) }
+  claim if succeeds and result is :found(found) {
+    is_explained(found, candidate, old reason, cache)
+  }
 
   // It takes nothing needless, and only gives up on a candidate that can't fit.
-  claim if succeeds and result is some(found) {
+  claim if succeeds and result is :found(found) {
     are_needed(found, [candidate], cache) and every id, _ in found { not records.has(id) }
   }
 
-  claim if succeeds and result is none { cannot_fit(candidate, records, room, cache) }
+  claim if succeeds and result is :too_large { cannot_fit(candidate, records, room, cache) }
 
   // The map is also the search's queue, since it keeps its entries in order.
   var bundle = Map<Id, Reason<Id>>(), done: Size = 0
@@ -445,7 +479,7 @@ fn find_bundle<Id: Key + Copy + Owned, E>(
     spec cache_before = cache
     spec bundle_before = bundle
     read_links(id, edit cache, neighbors)
-    grow_bundle(edit bundle, id, cache[id], records, room)
+    if not grow_bundle(edit bundle, id, cache[id], records, room, excluded) { return :kept_out }
     proof stays_explained(bundle_before, bundle, done, cache_before, cache)
     proof stay_needed(bundle_before, [candidate], cache_before, cache)
     proof brought_are_needed(bundle_before, bundle, id, [candidate], cache)
@@ -453,7 +487,7 @@ fn find_bundle<Id: Key + Copy + Owned, E>(
   }
 
   proof large_bundle_cannot_fit(bundle, candidate, records, room, cache)
-  if bundle.size <= room { bundle } else { none }
+  if bundle.size <= room { :found(bundle) } else { :too_large }
 }
 
 // This is the only call of the neighbor function.
@@ -470,15 +504,17 @@ fn read_links<Id: Key + Copy + Owned, E>(
 }
 
 // Adds one record's new requirements and parts, but stops once the bundle has outgrown its room.
+// Returns false if it comes to one that's excluded.
 fn grow_bundle<Id: Key + Copy + Owned>(
   edit bundle: Map<Id, Reason<Id>>,
   id: Id,
   links: [Link<Id>],
   records: Records<Id>,
   room: Int,
-) {
+  excluded: Set<Id>,
+) -> Bool {
   claim keeps_keys(old bundle, bundle) and adds_brought(old bundle, bundle, id, links)
-  claim bundle.size > room or are_met(links, bundle, records)
+  claim if result { bundle.size > room or are_met(links, bundle, records) }
   claim every other, _ in bundle {
     (old bundle).has(other) or (is_brought(other, links) and not records.has(other))
   }
@@ -486,17 +522,21 @@ fn grow_bundle<Id: Key + Copy + Owned>(
   for link in links {
     match link {
       :required(name, target) => if not records.has(target) and not bundle.has(target) {
+        if excluded.has(target) { return false }
         bundle[target] = :required(id, name)
-        if bundle.size > room { return }
+        if bundle.size > room { return true }
       }
       :parts(name, targets) => for target in targets {
         if records.has(target) or bundle.has(target) { continue }
+        if excluded.has(target) { return false }
         bundle[target] = :part(id, name)
-        if bundle.size > room { return }
+        if bundle.size > room { return true }
       }
       :optional(_, _) | :one_to_many(_, _) => {}
     }
   }
+
+  true
 }
 
 fn admit<Id: Key + Copy + Owned>(

@@ -113,8 +113,10 @@ pub fn Step.loads<Id: Copy>(self) -> List<Load<Id>> {
 pub type Slice<Id: Key> {
   // In the order that they were admitted.
   pub readonly records: Map<Id, Record<Id>>,
-  // Every seed that isn't in `records`.
+  // The seeds that a larger budget could hold, but this one didn't.
   pub readonly refused_seeds: Map<Id, Shortfall>,
+  // The seeds that are excluded, or whose bundles have a record that is. Once each, in order.
+  pub readonly kept_out_seeds: List<Id>,
   // Every record once, and then the optional links that were postponed to break loops.
   pub readonly loading_order: List<Step<Id>>,
   // The optional links that stay empty for good, since their targets aren't in the slice.
@@ -128,12 +130,16 @@ pub type Slice<Id: Key> {
 // or not at all. That's the record, all that it requires and all of its parts, and theirs in turn.
 // A one-to-many link is given up if it outlasts `limits.patience`.
 //
-// `neighbors` is called at most once for each record. If it fails, so does this call.
+// The `excluded` records are kept out, and so is any record whose bundle has one of them.
+//
+// `neighbors` is called at most once for each record, and never for one that's excluded. If it
+// fails, so does this call.
 pub fn extract<Id: Key + Copy + Owned, E>(
   seeds: [Id],
   budget: Size,
   neighbors: fn(Id) -> List<Link<Id>> fails E,
   limits: Limits = Limits {},
+  excluded: [Id] = [],
 ) -> Slice<Id> fails E {
   claim if succeeds { has_true_links(result.records, neighbors) }
   claim if succeeds { has_true_reasons(result.records, seeds, limits) }
@@ -175,13 +181,16 @@ pub fn extract<Id: Key + Copy + Owned, E>(
     }
   }
 
+  excluded_set = Set.of(excluded)
   var records = Map<Id, Record<Id>>(), cache = Map<Id, List<Link<Id>>>()
-  refused_seeds = admit_seeds(edit records, seeds, budget, edit cache, neighbors)
+  (refused_seeds, kept_out_seeds) =
+    admit_seeds(edit records, seeds, budget, excluded_set, edit cache, neighbors)
   spec read_for_seeds = cache
-  given_up_links = admit_neighbors(edit records, seeds, budget, limits, edit cache, neighbors)
+  given_up_links =
+    admit_neighbors(edit records, seeds, budget, limits, excluded_set, edit cache, neighbors)
   proof refused_seeds_stay_out(refused_seeds, seeds, records, budget, read_for_seeds, cache)
 
   loading_order = plan_loading(records)
   dropped_links = dropped_links_of(records)
-  Slice { records, refused_seeds, loading_order, dropped_links, given_up_links }
+  Slice { records, refused_seeds, kept_out_seeds, loading_order, dropped_links, given_up_links }
 }
