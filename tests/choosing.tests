@@ -1,7 +1,7 @@
 // Checks which records are chosen, against the rules in NOTES.md and against a plain model.
 
 import slices { GivenUpLink, Limits, Link, Reach, Reason, Shortfall, Slice }
-import ./worlds { Sketch, World, crowded_world, random_world }
+import ./worlds { Id, Sketch, World, crowded_world, random_world }
 
 test "a small world's slice keeps the rules" (sketch: Sketch) { check(sketch.world()) }
 
@@ -16,6 +16,26 @@ test "a slice of long one-to-many links keeps the rules" {
 test "a slice with parts keeps the rules" {
   for seed in u64(0)..700 { check(random_world(seed).with_parts(seed)) }
   for seed in u64(0)..300 { check(crowded_world(seed).with_parts(seed)) }
+}
+
+test "a small world's slice with exclusions keeps the rules" (sketch: Sketch, excluded: List<Id>) {
+  check(World { ..sketch.world(), excluded: excluded.map(id => Int(id)) })
+}
+
+test "a larger world's slice with exclusions keeps the rules" {
+  for seed in u64(0)..300 {
+    for world in [random_world(seed), crowded_world(seed), crowded_world(seed).with_parts(seed)] {
+      check(world.with_exclusions(seed))
+    }
+  }
+}
+
+// This uses no model.
+test "excluding ids that don't exist changes nothing" {
+  for seed in u64(0)..300 {
+    world = crowded_world(seed).with_parts(seed)
+    expect_same(World { ..world, excluded: [-1, world.links.size] }.slice(), world.slice())
+  }
 }
 
 // Checks the world with patience off, and with each patience that's small enough to matter.
@@ -34,6 +54,7 @@ fn with_patience(world: World, patience: Size?) -> World {
 fn expect_same(a: Slice<Int>, b: Slice<Int>) {
   expect a.records == b.records and a.records.keys() == b.records.keys()
   expect a.refused_seeds == b.refused_seeds and a.refused_seeds.keys() == b.refused_seeds.keys()
+  expect a.kept_out_seeds == b.kept_out_seeds and a.given_up_links == b.given_up_links
   expect a.loading_order == b.loading_order and a.dropped_links == b.dropped_links
 }
 
@@ -42,8 +63,9 @@ fn checked_slice(world: World) -> Slice<Int> {
   slice = slices.extract(world.seeds, world.budget, id => {
     asked.push(id)
     world.links[id]
-  }, world.limits)
+  }, world.limits, world.excluded)
 
+  expect not world.excluded.any(id => slice.records.has(id) or asked.has(id))
   expect slice.records.size <= world.budget
   for id, record in slice.records {
     expect record.links == world.links[id]
@@ -62,7 +84,7 @@ fn checked_slice(world: World) -> Slice<Int> {
 
 // Only the seeds, the targets that are tried and their bundles are read, and none twice.
 fn check_reads(world: World, tried: Set<Int>, asked: [Int]) {
-  starts = world.seeds + tried.keys()
+  starts = world.seeds.filter(seed => not world.excluded.has(seed)) + tried.keys()
   expect starts.all(id => asked.has(id))
   allowed = Set.of(starts.flat_map(id => world.bundle(id).keys()))
   expect asked.all(id => allowed.has(id))
@@ -71,21 +93,25 @@ fn check_reads(world: World, tried: Set<Int>, asked: [Int]) {
 
 // The model tries each seed in turn on whole sets.
 fn check_seeds(world: World, slice: Slice<Int>) {
-  var admitted = Set<Int>(), refused = Map<Int, Shortfall>()
+  var admitted = Set<Int>(), refused = Map<Int, Shortfall>(), kept_out = List<Int>()
   for seed in world.seeds {
     bundle = world.bundle(seed)
     missing = bundle.difference(admitted).size
     room = world.budget - admitted.size
-    if missing <= room {
+    if world.keeps_out(seed) {
+      kept_out.push_unique(seed)
+    } else if missing <= room {
       admitted.add_all(bundle)
     } else if not refused.has(seed) {
       refused[seed] = Shortfall { size: bundle.size, missing, room }
     }
   }
 
-  expect slice.refused_seeds == refused
+  expect slice.refused_seeds == refused and slice.kept_out_seeds == kept_out
   expect Set.of(slice.records.filter((_, record) => record.distance == 0).keys()) == admitted
-  expect world.seeds.all(seed => slice.records.has(seed) != refused.has(seed))
+  for seed in world.seeds {
+    expect slice.records.has(seed) != (refused.has(seed) or kept_out.has(seed))
+  }
 }
 
 // The slice is one bundle after another, each of them breadth first from a seed or a candidate.
@@ -114,8 +140,8 @@ fn check_bundles(world: World, slice: Slice<Int>) {
   expect slice.records.values().map(record => record.reason) == reasons.values()
 }
 
-// The model starts from what the seeds brought, and gives each target in reach one try, unless its
-// link is given up. Returns the targets that it tried.
+// The model starts from what the seeds brought, and gives each target in reach one try, unless it's
+// excluded or its link is given up. Returns the targets that it tried.
 fn check_candidates(world: World, slice: Slice<Int>) -> Set<Int> {
   var admitted = Set.of(slice.records.filter((_, record) => record.distance == 0).keys())
   var tried = Set<Int>(), given_up = List<GivenUpLink<Int>>()
@@ -123,6 +149,7 @@ fn check_candidates(world: World, slice: Slice<Int>) -> Set<Int> {
     for link in world.links[from] {
       var fits = List<Bool>()  // How each try through this link ended.
       for target in targets_in_reach(world, slice, from, link) {
+        if world.excluded.has(target) { continue }
         if admitted.size == world.budget or admitted.has(target) or tried.has(target) { continue }
         if link is :one_to_many(name, _) and ends_in_misses(fits, world.limits.patience) {
           given_up.push(GivenUpLink { from, name })
@@ -145,6 +172,7 @@ fn ends_in_misses(fits: [Bool], patience: Size?) -> Bool {
 }
 
 fn try_to_admit(world: World, candidate: Int, edit admitted: Set<Int>) -> Bool {
+  if world.keeps_out(candidate) { return false }
   missing = world.bundle(candidate).difference(admitted)
   if world.limits.required is some(most) and missing.size - 1 > most { return false }
   if admitted.size + missing.size > world.budget { return false }
@@ -190,8 +218,8 @@ fn lists_part(link: Link<Int>, name: Str, id: Int) -> Bool {
 }
 
 // A target that's within the limits, by a link that wasn't given up, is left out only if it's too
-// large. Without a limit on required records, it's either too large or as near as its nearest such
-// link makes it.
+// large or kept out. Without a limit on required records, one that's in the slice is as near as its
+// nearest such link makes it.
 fn check_nothing_is_missed(world: World, slice: Slice<Int>) {
   included = Set.of(slice.records.keys())
   for id, record in slice.records {
@@ -204,7 +232,7 @@ fn check_nothing_is_missed(world: World, slice: Slice<Int>) {
       if included.has(target) {
         expect slice.records[target].distance <= record.distance + 1
       } else {
-        expect bundle.union(included).size > world.budget
+        expect bundle.union(included).size > world.budget or world.keeps_out(target)
       }
     }
   }

@@ -13,6 +13,12 @@ test "a slice with parts loads" {
   for seed in u64(0)..1000 { check(random_world(seed).with_parts(seed)) }
 }
 
+test "a slice with exclusions loads" {
+  for seed in u64(0)..1000 {
+    check(random_world(seed).with_parts(seed).with_exclusions(seed))
+  }
+}
+
 test "every graph of three records loads" {
   for shape in 0..3.pow(9) { check(three_records(shape)) }
 }

@@ -8,7 +8,13 @@ pub type Id = Int where 0 <= it < 7
 pub type Small = Int where 0 <= it <= 3
 pub type Budget = Int where 0 <= it <= 8
 
-pub data World { links: List<List<Link<Int>>>, seeds: List<Int>, budget: Size, limits: Limits }
+pub data World {
+  links: List<List<Link<Int>>>,
+  seeds: List<Int>,
+  budget: Size,
+  limits: Limits,
+  excluded: List<Int> = [],
+}
 
 // What Stet generates and shrinks. `world` makes it into a World.
 pub data Sketch {
@@ -78,6 +84,12 @@ pub fn World.with_parts(self, seed: u64) -> World {
   World { ..self, links }
 }
 
+// The same world, with a few ids excluded. They may repeat, or name a record that doesn't exist.
+pub fn World.with_exclusions(self, seed: u64) -> World {
+  var rng = random.new(seed +% 2_000_000)
+  World { ..self, excluded: List.filled_by(1 + rng.below(3), _ => rng.below(@links.size + 1)) }
+}
+
 fn limits_of(limits: [Size?]) -> Limits {
   Limits {
     required: limits[0],
@@ -87,7 +99,7 @@ fn limits_of(limits: [Size?]) -> Limits {
 }
 
 pub fn World.slice(self) -> Slice<Int> {
-  slices.extract(@seeds, @budget, id => @links[id], @limits)
+  slices.extract(@seeds, @budget, id => @links[id], @limits, @excluded)
 }
 
 pub fn World.required(self, id: Int) -> List<Int> {
@@ -106,6 +118,8 @@ pub fn World.parts(self, id: Int) -> List<Int> {
 pub fn World.bundle(self, id: Int) -> Set<Int> {
   reached(id, from => @required(from) + @parts(from))
 }
+
+pub fn World.keeps_out(self, id: Int) -> Bool { @bundle(id).any(other => @excluded.has(other)) }
 
 pub fn reached(start: Int, next: fn(Int) -> List<Int>) -> Set<Int> {
   var found = Set.of([start])
