@@ -13,9 +13,10 @@ fn timed(
   budget: Size,
   neighbors: fn(Int) -> List<Link<Int>>,
   limits: Limits = Limits {},
+  excluded: [Int] = [],
 ) -> Slice<Int> {
   start = Clock.monotonic()
-  slice = slices.extract(seeds, budget, neighbors, limits)
+  slice = slices.extract(seeds, budget, neighbors, limits, excluded)
   elapsed = Clock.monotonic() - start
   Console.print("{shape}: {elapsed}")
   if elapsed > time_limit { panic("{shape} took {elapsed}") }
@@ -94,6 +95,36 @@ fn try_million_parts() {
   require_equal("the steps for a million parts", whole.loading_order.size, 1_000_001)
 }
 
+fn exclude_half(children: List<Int>) {
+  var calls = 0
+  slice = timed("children of whom half are excluded", [-1], size + 1, id => {
+    calls += 1
+    if id < 0 { [:one_to_many("children", children)] } else { [] }
+  }, excluded: children[..size / 2])
+
+  if slice.records.keys() != [-1] + children[size / 2..] { panic("the wrong children got in") }
+  require_equal("the calls with half excluded", calls, 100_001)
+  require_equal("the links given up with half excluded", slice.given_up_links.size, 0)
+}
+
+fn keep_seeds_out(everyone: [Int]) {
+  named = timed("seeds that are all excluded", everyone, size, chain, excluded: everyone)
+  require_equal("the excluded seeds", named.kept_out_seeds.size, size)
+
+  owned = timed(
+    "seeds with an excluded owner",
+    everyone,
+    size,
+    _ => [:required("owner", -1)],
+    excluded: [-1],
+  )
+  require_equal("the seeds kept out with their owner", owned.kept_out_seeds.size, size)
+
+  far = timed("a chain whose last record is excluded", [0], 10, chain, excluded: [size - 1])
+  require_equal("the chain's seeds kept out", far.kept_out_seeds.size, 1)
+  require_equal("the chain's seeds refused", far.refused_seeds.size, 0)
+}
+
 fn main() {
   everyone = List.filled_by(size, id => id)
 
@@ -157,6 +188,8 @@ fn main() {
   nested = timed("a ring of parts", [0], size, id => [:parts("next", [(id + 1) % size])])
   require_equal("the steps for a ring of parts", nested.loading_order.size, size)
 
+  exclude_half(everyone)
+  keep_seeds_out(everyone)
   try_million_parts()
   fill_last_place()
   pass_over_many("candidates that require a record with many parts", _ => [:parts("all", everyone)])
