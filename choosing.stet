@@ -26,14 +26,27 @@ fn admit_seeds<Id: Key + Copy + Owned, E>(
   neighbors: fn(Id) -> List<Link<Id>> fails E,
 ) -> (Map<Id, Shortfall>, List<Id>) fails E {
   proved require records.is_empty()
+  proved require avoids(cache, excluded)
+  claim avoids(cache, excluded)
+  claim before read_links<Id>(asked) { not excluded.has(asked) }
   claim if succeeds { records.size <= budget and is_complete(records) }
   claim if succeeds { is_cached(records, cache) and are_seeded(records, seeds) }
-  claim if succeeds { are_true_refusals(result.0, seeds, budget, cache) }
-  claim if succeeds { refuses_only_misfits(result.0, seeds, budget, cache) }
+  claim if succeeds {
+    are_true_refusals(result.0, eligible(seeds, result.1), budget, cache)
+  }
+
+  claim if succeeds {
+    refuses_only_misfits(result.0, eligible(seeds, result.1), budget, cache)
+  }
+
   claim if succeeds {
     every seed in seeds {
       records.has(seed) or result.0.has(seed) or result.1.has(seed)
     }
+  }
+
+  claim if succeeds {
+    are_kept_out(result.1, excluded, cache) and every seed in result.1 { not result.0.has(seed) }
   }
 
   claim if succeeds and is_faithful(old records, old cache, neighbors) {
@@ -43,8 +56,12 @@ fn admit_seeds<Id: Key + Copy + Owned, E>(
   var refused = Map<Id, Shortfall>(), kept_out = Set<Id>()
   for at, seed in seeds {
     // The records are just what the admitted seeds need, so the room that's left is the true room.
-    invariant are_settled(seeds[..at], records, refused, budget, cache)
+    invariant are_settled(eligible(seeds[..at], kept_out.keys()), records, refused, budget, cache)
+    invariant every id in seeds[..at] { records.has(id) or refused.has(id) or kept_out.has(id) }
+    invariant every id in kept_out { is_kept_out(id, excluded, cache) and not refused.has(id) }
 
+    spec kept_out_before = kept_out.keys()
+    spec earlier = eligible(seeds[..at], kept_out_before)
     spec records_before = records
     spec refused_before = refused
     spec cache_before = cache
@@ -57,15 +74,17 @@ fn admit_seeds<Id: Key + Copy + Owned, E>(
     }
 
     proof stay_seeded(records_before, records, seed, seeds)
-    proof stay_settled(seeds[..at], records_before, refused_before, budget, cache_before, cache)
+    proof stay_settled(earlier, records_before, refused_before, budget, cache_before, cache)
+    proof stay_kept_out(excluded, cache_before, cache)
+    proof eligible_grows(seeds[..at], seed, kept_out_before, kept_out.keys())
     proof if refused.has(seed) {
-      refusal_settles(seeds[..at], seed, records, refused_before, refused, budget, cache)
-    } else {
-      admission_settles(seeds[..at], seed, records_before, records, refused, budget, cache)
+      refusal_settles(earlier, seed, records, refused_before, refused, budget, cache)
+    } else if not kept_out.has(seed) {
+      admission_settles(earlier, seed, records_before, records, refused, budget, cache)
     }
   }
 
-  proof refused_seeds_are_misfits(refused, seeds, budget, cache)
+  proof refused_seeds_are_misfits(refused, eligible(seeds, kept_out.keys()), budget, cache)
   (refused, kept_out.into_list())
 }
 
@@ -79,6 +98,9 @@ fn admit_seed<Id: Key + Copy + Owned, E>(
   neighbors: fn(Id) -> List<Link<Id>> fails E,
 ) -> SeedOutcome fails E {
   proved require records.size <= budget and is_complete(records) and is_cached(records, cache)
+  proved require avoids(cache, excluded)
+  claim avoids(cache, excluded)
+  claim before read_links<Id>(asked) { not excluded.has(asked) }
   claim if succeeds {
     records.size <= budget and is_complete(records) and is_cached(records, cache)
   }
@@ -91,6 +113,10 @@ fn admit_seed<Id: Key + Copy + Owned, E>(
       and falls_short(shortfall, seed, records, budget - records.size, cache)
   }
 
+  claim if succeeds and result is :kept_out {
+    identical(records, old records) and not records.has(seed) and is_kept_out(seed, excluded, cache)
+  }
+
   claim if succeeds and is_faithful(old records, old cache, neighbors) {
     is_faithful(records, cache, neighbors)
   }
@@ -100,6 +126,7 @@ fn admit_seed<Id: Key + Copy + Owned, E>(
     return :admitted
   }
 
+  proof excluded_is_kept_out(seed, excluded, cache)
   if excluded.has(seed) { return :kept_out }
   room = budget - records.size
   bundle = match find_bundle(seed, :seed, records, room, excluded, edit cache, neighbors) {
@@ -123,10 +150,17 @@ fn measure_shortfall<Id: Key + Copy + Owned, E>(
   edit cache: LinkCache<Id>,
   neighbors: fn(Id) -> List<Link<Id>> fails E,
 ) -> SeedOutcome fails E {
-  proved require cannot_fit(seed, records, room, cache)
+  proved require cannot_fit(seed, records, room, cache) and not excluded.has(seed)
+  proved require avoids(cache, excluded)
+  claim avoids(cache, excluded)
+  claim before read_links<Id>(asked) { not excluded.has(asked) }
   claim keeps_entries(old cache, cache)
-  claim if succeeds and result is :refused(shortfall) {
-    falls_short(shortfall, seed, records, room, cache)
+  claim if succeeds {
+    match result {
+      :admitted => false
+      :refused(shortfall) => falls_short(shortfall, seed, records, room, cache)
+      :kept_out => is_kept_out(seed, excluded, cache)
+    }
   }
 
   claim if succeeds and is_true_cache(old cache, neighbors) { is_true_cache(cache, neighbors) }
@@ -157,6 +191,9 @@ fn admit_neighbors<Id: Key + Copy + Owned, E>(
 ) -> List<GivenUpLink<Id>> fails E {
   proved require records.size <= budget and is_complete(records) and is_cached(records, cache)
   proved require has_true_reasons(records, seeds, limits)
+  proved require avoids(cache, excluded)
+  claim avoids(cache, excluded)
+  claim before read_links<Id>(asked) { not excluded.has(asked) }
   claim if succeeds { has_true_reasons(records, seeds, limits) }
   claim if succeeds {
     is_cached(records, cache) and keeps_entries(old cache, cache)
@@ -171,21 +208,33 @@ fn admit_neighbors<Id: Key + Copy + Owned, E>(
     is_faithful(records, cache, neighbors)
   }
 
-  claim if succeeds { skips_only_misfits(records, result, budget, limits, cache) }
   claim if succeeds {
-    gives_up_only_after_misses(result, records, budget, limits, cache)
+    skips_only_misfits(records, result, budget, limits, excluded, cache)
+  }
+
+  claim if succeeds {
+    gives_up_only_after_misses(result, records, budget, limits, excluded, cache)
   }
 
   var passed_over = Set<Id>(), given_up = List<GivenUpLink<Id>>(), done: Size = 0
   while done < records.size < budget {
     invariant has_true_reasons(records, seeds, limits)
     invariant records.size == budget or every at in 0..done {
-      is_followed(records.key_at(at), records.value_at(at), limits, records, passed_over, given_up)
+      is_followed(
+        records.key_at(at),
+        records.value_at(at),
+        limits,
+        records,
+        passed_over,
+        excluded,
+        given_up,
+      )
     }
 
-    // The slice only grows, so a candidate that was too large at its one try is still too large.
-    invariant done <= records.size and are_too_large(passed_over, records, budget, limits, cache)
-    invariant gives_up_only_after_misses(given_up, records, budget, limits, cache)
+    // The slice only grows, so a candidate that was a misfit at its one try is still one.
+    invariant done <= records.size
+      and are_misfits(passed_over, records, budget, limits, excluded, cache)
+    invariant gives_up_only_after_misses(given_up, records, budget, limits, excluded, cache)
 
     leads = leads_of(records.key_at(done), records.value_at(done), limits)
     spec earlier = records
@@ -193,7 +242,9 @@ fn admit_neighbors<Id: Key + Copy + Owned, E>(
     spec given_up_earlier = given_up
     for at, lead in leads {
       invariant records.size <= budget and is_complete(records)
-      invariant is_cached(records, cache) and keeps_entries(old cache, cache)
+      invariant is_cached(records, cache)
+        and keeps_entries(old cache, cache)
+        and avoids(cache, excluded)
       invariant if is_faithful(old records, old cache, neighbors) {
         is_faithful(records, cache, neighbors)
       }
@@ -201,10 +252,10 @@ fn admit_neighbors<Id: Key + Copy + Owned, E>(
       invariant has_true_reasons(records, seeds, limits)
       invariant keeps_records(earlier, records) and passed_over.has_all(passed_over_earlier)
       invariant given_up_earlier.is_prefix_of(given_up)
-      invariant gives_up_only_after_misses(given_up, records, budget, limits, cache)
-      invariant are_too_large(passed_over, records, budget, limits, cache)
+      invariant gives_up_only_after_misses(given_up, records, budget, limits, excluded, cache)
+      invariant are_misfits(passed_over, records, budget, limits, excluded, cache)
       invariant records.size == budget
-        or every other in leads[..at] { is_spent(other, records, passed_over, given_up) }
+        or every other in leads[..at] { is_spent(other, records, passed_over, excluded, given_up) }
 
       spec records_before = records
       spec cache_before = cache
@@ -220,7 +271,9 @@ fn admit_neighbors<Id: Key + Copy + Owned, E>(
         edit cache,
         neighbors,
       )
-      proof stay_given_up(given_up, records_before, records, budget, limits, cache_before, cache)
+      proof stay_given_up(
+        given_up, records_before, records, budget, limits, excluded, cache_before, cache,
+      )
       if stopped is some(link) { given_up.push(link) }
     }
 
@@ -247,13 +300,19 @@ fn follow<Id: Key + Copy + Owned, E>(
   proved require source < records.size <= budget and is_complete(records)
   proved require is_cached(records, cache) and has_true_reasons(records, seeds, limits)
   proved require is_true_lead(lead, records.key_at(source), records.value_at(source), limits)
-  proved require are_too_large(passed_over, records, budget, limits, cache)
+  proved require are_misfits(passed_over, records, budget, limits, excluded, cache)
+  proved require avoids(cache, excluded)
+  claim avoids(cache, excluded)
+  claim before read_links<Id>(asked) { not excluded.has(asked) }
   claim if succeeds { records.size <= budget and is_complete(records) }
   claim if succeeds {
     is_cached(records, cache) and has_true_reasons(records, seeds, limits)
   }
 
-  claim if succeeds { are_too_large(passed_over, records, budget, limits, cache) }
+  claim if succeeds {
+    are_misfits(passed_over, records, budget, limits, excluded, cache)
+  }
+
   claim if succeeds {
     keeps_records(old records, records) and keeps_entries(old cache, cache)
   }
@@ -265,11 +324,12 @@ fn follow<Id: Key + Copy + Owned, E>(
 
   // The link is returned just if it's left with a candidate to try, and room for one.
   claim if succeeds and result is some(link) {
-    is_lead_of(lead, link) and outlasts_patience(link, records, budget, limits, cache)
+    is_lead_of(lead, link) and outlasts_patience(link, records, budget, limits, excluded, cache)
   }
 
   claim if succeeds {
-    (result is none) == (records.size == budget or are_tried(lead.candidates, records, passed_over))
+    (result is none)
+      == (records.size == budget or are_tried(lead.candidates, records, passed_over, excluded))
   }
 
   // No try starts once the misses have reached the patience, and no link is given up sooner.
@@ -289,18 +349,23 @@ fn follow<Id: Key + Copy + Owned, E>(
   spec var missed: [Id] = []
   for at, candidate in lead.candidates {
     invariant records.size <= budget and is_complete(records)
-    invariant is_cached(records, cache) and keeps_entries(old cache, cache)
+    invariant is_cached(records, cache)
+      and keeps_entries(old cache, cache)
+      and avoids(cache, excluded)
     invariant if is_faithful(old records, old cache, neighbors) {
       is_faithful(records, cache, neighbors)
     }
 
     invariant has_true_reasons(records, seeds, limits)
     invariant keeps_records(old records, records) and passed_over.has_all(old passed_over)
-    invariant are_too_large(passed_over, records, budget, limits, cache)
-    invariant are_tried(lead.candidates[..at], records, passed_over)
+    invariant are_misfits(passed_over, records, budget, limits, excluded, cache)
+    invariant are_tried(lead.candidates[..at], records, passed_over, excluded)
     invariant misses == misses_in_a_row(admit_candidate.calls.map(call => call.result))
     invariant missed.size == misses and has_no_repeats(missed)
-    invariant every id in missed { lead.candidates.has(id) and passed_over.has(id) }
+    invariant every id in missed {
+      lead.candidates.has(id) and passed_over.has(id) and not excluded.has(id)
+    }
+
     invariant if lead.reason is :one_to_many(_, _) and limits.patience is some(patience) {
       misses <= patience
     }
@@ -308,7 +373,9 @@ fn follow<Id: Key + Copy + Owned, E>(
     if records.size == budget { break }
     if records.has(candidate) or passed_over.has(candidate) or excluded.has(candidate) { continue }
     if lead.reason is :one_to_many(from, name) and not is_under(misses, limits.patience) {
-      proof misses_outlast_patience(missed, candidate, lead, source, records, budget, limits, cache)
+      proof misses_outlast_patience(
+        missed, candidate, lead, source, records, budget, limits, excluded, cache,
+      )
       return GivenUpLink { from, name }
     }
 
@@ -328,7 +395,7 @@ fn follow<Id: Key + Copy + Owned, E>(
     proof reasons_stay_true(
       records_before, records, source, candidate, lead.reason, distance, seeds, limits,
     )
-    proof stay_too_large(records_before, records, budget, limits, cache_before, cache)
+    proof stay_misfits(records_before, records, budget, limits, excluded, cache_before, cache)
     if is_admitted {
       misses = 0
       spec missed = []
@@ -356,7 +423,10 @@ fn admit_candidate<Id: Key + Copy + Owned, E>(
   neighbors: fn(Id) -> List<Link<Id>> fails E,
 ) -> Bool fails E {
   proved require records.size <= budget and is_complete(records) and is_cached(records, cache)
-  proved require not records.has(candidate)
+  proved require not records.has(candidate) and not excluded.has(candidate)
+  proved require avoids(cache, excluded)
+  claim avoids(cache, excluded)
+  claim before read_links<Id>(asked) { not excluded.has(asked) }
   claim if succeeds {
     records.size <= budget and is_complete(records) and is_cached(records, cache)
   }
@@ -367,7 +437,8 @@ fn admit_candidate<Id: Key + Copy + Owned, E>(
     if records.has(candidate) {
       adds_bundle(old records, records, candidate, reason, distance)
     } else {
-      identical(records, old records) and is_too_large(candidate, records, budget, limits, cache)
+      identical(records, old records)
+        and is_misfit(candidate, records, budget, limits, excluded, cache)
     }
   }
 
@@ -382,7 +453,10 @@ fn admit_candidate<Id: Key + Copy + Owned, E>(
     proof bundle_is_added(old records, records, bundle, candidate, reason, distance, cache)
     true
   } else {
-    proof misfit_is_too_large(candidate, records, room, budget, limits, cache)
+    proof if not is_kept_out(candidate, excluded, cache) {
+      misfit_is_too_large(candidate, records, room, budget, limits, cache)
+    }
+
     false
   }
 }
@@ -445,7 +519,10 @@ fn find_bundle<Id: Key + Copy + Owned, E>(
   edit cache: LinkCache<Id>,
   neighbors: fn(Id) -> List<Link<Id>> fails E,
 ) -> Search<Id> fails E {
-  proved require not records.has(candidate)
+  proved require not records.has(candidate) and not excluded.has(candidate)
+  proved require avoids(cache, excluded)
+  claim avoids(cache, excluded)
+  claim before read_links<Id>(asked) { not excluded.has(asked) }
   claim if succeeds and result is :found(found) {
     found.has(candidate) and found.size <= room and is_whole(found, records, cache)
   }
@@ -457,18 +534,20 @@ fn find_bundle<Id: Key + Copy + Owned, E>(
     is_explained(found, candidate, old reason, cache)
   }
 
-  // It takes nothing needless, and only gives up on a candidate that can't fit.
+  // It takes nothing needless, and only gives up on a candidate that can't fit or is kept out.
   claim if succeeds and result is :found(found) {
     are_needed(found, [candidate], cache) and every id, _ in found { not records.has(id) }
   }
 
   claim if succeeds and result is :too_large { cannot_fit(candidate, records, room, cache) }
+  claim if succeeds and result is :kept_out { is_kept_out(candidate, excluded, cache) }
 
   // The map is also the search's queue, since it keeps its entries in order.
   var bundle = Map<Id, Reason<Id>>(), done: Size = 0
   bundle[candidate] = reason
   while done < bundle.size <= room {
     invariant keeps_entries(old cache, cache) and are_needed(bundle, [candidate], cache)
+    invariant avoids(bundle, excluded) and avoids(cache, excluded)
     invariant bundle.size > room
       or every i in 0..done { is_covered(bundle.key_at(i), bundle, records, cache) }
 
@@ -479,9 +558,13 @@ fn find_bundle<Id: Key + Copy + Owned, E>(
     spec cache_before = cache
     spec bundle_before = bundle
     read_links(id, edit cache, neighbors)
-    if not grow_bundle(edit bundle, id, cache[id], records, room, excluded) { return :kept_out }
-    proof stays_explained(bundle_before, bundle, done, cache_before, cache)
     proof stay_needed(bundle_before, [candidate], cache_before, cache)
+    if not grow_bundle(edit bundle, id, cache[id], records, room, excluded) {
+      proof bringing_keeps_out(candidate, id, excluded, cache)
+      return :kept_out
+    }
+
+    proof stays_explained(bundle_before, bundle, done, cache_before, cache)
     proof brought_are_needed(bundle_before, bundle, id, [candidate], cache)
     done += 1
   }
@@ -498,6 +581,7 @@ fn read_links<Id: Key + Copy + Owned, E>(
 ) fails E {
   claim keeps_entries(old cache, cache)
   claim if succeeds { cache.has(id) }
+  claim every other, _ in cache { other == id or (old cache).has(other) }
   claim if succeeds and is_true_cache(old cache, neighbors) { is_true_cache(cache, neighbors) }
 
   if not cache.has(id) { cache[id] = neighbors(id) }
@@ -515,6 +599,8 @@ fn grow_bundle<Id: Key + Copy + Owned>(
 ) -> Bool {
   claim keeps_keys(old bundle, bundle) and adds_brought(old bundle, bundle, id, links)
   claim if result { bundle.size > room or are_met(links, bundle, records) }
+  claim result or brings_excluded(links, excluded)
+  claim if avoids(old bundle, excluded) { avoids(bundle, excluded) }
   claim every other, _ in bundle {
     (old bundle).has(other) or (is_brought(other, links) and not records.has(other))
   }

@@ -10,8 +10,9 @@ pub fn extract_from(
   seeds: [Int],
   budget: Size,
   limits: Limits,
+  excluded: [Int],
 ) -> Slice<Int> {
-  slices.extract(seeds, budget, id => database.get(id) else fail NoSuchRecord {}, limits)
+  slices.extract(seeds, budget, id => database.get(id) else fail NoSuchRecord {}, limits, excluded)
 }
 
 // A live database may give any answer to any call, whatever it said before.
@@ -19,9 +20,9 @@ pub port LiveDatabase {
   links_of(id: Str) within 5s -> found(List<Link<Text>>) | missing
 }
 
-pub fn extract_live(seeds: [Text], budget: Size, limits: Limits) -> Slice<Text> {
+pub fn extract_live(seeds: [Text], budget: Size, limits: Limits, excluded: [Text]) -> Slice<Text> {
   slices.extract(seeds, budget, id => {
     :found(links) = LiveDatabase.links_of(id) else fail NoSuchRecord {}
     links
-  }, limits)
+  }, limits, excluded)
 }

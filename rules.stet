@@ -284,6 +284,24 @@ pub spec fn is_true_cache<Id: Key, E>(
   every id, cached in cache { neighbors(id) returns links and links == cached }
 }
 
+pub spec fn avoids<Id: Key, V>(found: Map<Id, V>, excluded: Set<Id>) -> Bool {
+  every id, _ in found { not excluded.has(id) }
+}
+
+// By the links in `known`, each of these has an excluded record in its bundle.
+pub spec fn are_kept_out<Id: Key + Copy>(
+  ids: [Id],
+  excluded: Set<Id>,
+  known: Map<Id, List<Link<Id>>>,
+) -> Bool {
+  every id in ids { is_kept_out(id, excluded, known) }
+}
+
+// The seeds that compete for the budget.
+pub spec fn eligible<Id: Key + Copy>(seeds: [Id], kept_out: [Id]) -> [Id] {
+  seeds.filter(seed => not kept_out.has(seed))
+}
+
 // By the links in `known`, each refused seed's shortfall is exact, and too large for the room that
 // the seeds admitted before it had left.
 pub spec fn are_true_refusals<Id: Key + Copy>(
@@ -340,18 +358,19 @@ spec fn counts<Id: Key>(shortfall: Shortfall, needed: [Id], taken: [Id], budget:
     and shortfall.missing > shortfall.room
 }
 
-// Unless the slice is full, it has every candidate that isn't too large for it.
+// Unless the slice is full, it has every candidate that isn't too large for it or kept out.
 pub spec fn skips_only_misfits<Id: Key + Copy>(
   records: Map<Id, Record<Id>>,
   given_up: [GivenUpLink<Id>],
   budget: Int,
   limits: Limits,
+  excluded: Set<Id>,
   known: Map<Id, List<Link<Id>>>,
 ) -> Bool {
   records.size == budget or every from, record in records {
     every id: Id {
       if is_candidate(id, from, record, given_up, limits) {
-        records.has(id) or is_too_large(id, records, budget, limits, known)
+        records.has(id) or is_misfit(id, records, budget, limits, excluded, known)
       }
     }
   }
@@ -363,24 +382,30 @@ pub spec fn gives_up_only_after_misses<Id: Key + Copy>(
   records: Map<Id, Record<Id>>,
   budget: Int,
   limits: Limits,
+  excluded: Set<Id>,
   known: Map<Id, List<Link<Id>>>,
 ) -> Bool {
-  every link in given_up { outlasts_patience(link, records, budget, limits, known) }
+  every link in given_up {
+    outlasts_patience(link, records, budget, limits, excluded, known)
+  }
 }
 
 // Within the limits, the link leads to as many misfits as the patience, and to one more record.
+// None of those is itself excluded.
 spec fn outlasts_patience<Id: Key + Copy>(
   link: GivenUpLink<Id>,
   records: Map<Id, Record<Id>>,
   budget: Int,
   limits: Limits,
+  excluded: Set<Id>,
   known: LinkCache<Id>,
 ) -> Bool {
   opaque
   limits.patience is some(patience) and records.has(link.from) and any ids: List<Id> {
     ids.size == patience + 1
+      and (every id in ids { not excluded.has(id) })
       and are_targets(ids, link, records[link.from], limits)
-      and every at in 0..patience { is_too_large(ids[at], records, budget, limits, known) }
+      and every at in 0..patience { is_misfit(ids[at], records, budget, limits, excluded, known) }
   }
 }
 
@@ -402,6 +427,23 @@ spec fn are_targets<Id: Key + Copy>(
 spec fn misses_in_a_row(outcomes: [Bool?]) -> Int {
   last = outcomes.last() else return 0
   if last == true { 0 } else { misses_in_a_row(outcomes[..outcomes.size - 1]) + 1 }
+}
+
+spec fn is_misfit<Id: Key + Copy>(
+  id: Id,
+  records: Map<Id, Record<Id>>,
+  budget: Int,
+  limits: Limits,
+  excluded: Set<Id>,
+  known: LinkCache<Id>,
+) -> Bool {
+  is_too_large(id, records, budget, limits, known) or is_kept_out(id, excluded, known)
+}
+
+// Its bundle has an excluded record, which may be itself.
+spec fn is_kept_out<Id: Key + Copy>(id: Id, excluded: Set<Id>, known: LinkCache<Id>) -> Bool {
+  opaque
+  any other in excluded { is_needed(other, [id], known) }
 }
 
 // Its bundle would take the slice over its budget, or is over the limit.

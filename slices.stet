@@ -9,7 +9,7 @@ import graph
 import ./components
 
 part choosing, loading, ordering, rules
-part proofs/candidates, proofs/choosing, proofs/loading, proofs/ordering
+part proofs/candidates, proofs/choosing, proofs/exclusions, proofs/loading, proofs/ordering
 part proofs/reasons, proofs/seeds
 
 // A link from one record to others. Its name, such as a column's, is only handed back to you.
@@ -153,31 +153,62 @@ pub fn extract<Id: Key + Copy + Owned, E>(
   }
 
   claim if succeeds {
-    every seed in seeds { result.records.has(seed) != result.refused_seeds.has(seed) }
+    every id in excluded { not result.records.has(id) }
   }
 
-  // A seed that fits is never refused, and one that doesn't is told just what it needs.
+  // Only `read_links` calls the neighbor function.
+  claim before read_links<Id>(id) { not excluded.has(id) }
+
   claim if succeeds {
-    any known: Map<Id, List<Link<Id>>> {
-      is_true_cache(known, neighbors)
-        and are_true_refusals(result.refused_seeds, seeds, budget, known)
-        and refuses_only_misfits(result.refused_seeds, seeds, budget, known)
+    every seed in seeds {
+      if result.kept_out_seeds.has(seed) {
+        not result.records.has(seed) and not result.refused_seeds.has(seed)
+      } else {
+        result.records.has(seed) != result.refused_seeds.has(seed)
+      }
     }
   }
 
-  // A candidate that fits is never left out, unless its whole bundle is over the limit, or
-  // each link that leads to it is listed as given up.
+  // A seed is kept out only if its bundle has an excluded record. Of the others, one that fits is
+  // never refused, and one that doesn't is told just what it needs, none of which is excluded.
+  claim if succeeds {
+    others = eligible(seeds, result.kept_out_seeds)
+    any known: Map<Id, List<Link<Id>>> {
+      is_true_cache(known, neighbors)
+        and avoids(known, Set.of(excluded))
+        and are_kept_out(result.kept_out_seeds, Set.of(excluded), known)
+        and are_true_refusals(result.refused_seeds, others, budget, known)
+        and refuses_only_misfits(result.refused_seeds, others, budget, known)
+    }
+  }
+
+  // A candidate that fits is never left out, unless its whole bundle is over the limit or has an
+  // excluded record, or each link that leads to it is listed as given up.
   claim if succeeds {
     any known: Map<Id, List<Link<Id>>> {
       is_true_cache(known, neighbors)
-        and skips_only_misfits(result.records, result.given_up_links, budget, limits, known)
+        and skips_only_misfits(
+          result.records,
+          result.given_up_links,
+          budget,
+          limits,
+          Set.of(excluded),
+          known,
+        )
     }
   }
 
   claim if succeeds {
     any known: Map<Id, List<Link<Id>>> {
       is_true_cache(known, neighbors)
-        and gives_up_only_after_misses(result.given_up_links, result.records, budget, limits, known)
+        and gives_up_only_after_misses(
+          result.given_up_links,
+          result.records,
+          budget,
+          limits,
+          Set.of(excluded),
+          known,
+        )
     }
   }
 
@@ -188,7 +219,15 @@ pub fn extract<Id: Key + Copy + Owned, E>(
   spec read_for_seeds = cache
   given_up_links =
     admit_neighbors(edit records, seeds, budget, limits, excluded_set, edit cache, neighbors)
-  proof refused_seeds_stay_out(refused_seeds, seeds, records, budget, read_for_seeds, cache)
+  proof kept_out_stay_out(kept_out_seeds, records, excluded_set, read_for_seeds, cache)
+  proof refused_seeds_stay_out(
+    refused_seeds,
+    eligible(seeds, kept_out_seeds),
+    records,
+    budget,
+    read_for_seeds,
+    cache,
+  )
 
   loading_order = plan_loading(records)
   dropped_links = dropped_links_of(records)

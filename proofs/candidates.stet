@@ -1,44 +1,54 @@
-// Why a candidate that's passed over is still too large when the slice is finished.
+// Why a candidate that's passed over is still a misfit when the slice is finished.
 
 part of slices
 
-spec fn are_too_large<Id: Key + Copy>(
+spec fn are_misfits<Id: Key + Copy>(
   ids: Set<Id>,
   records: Records<Id>,
   budget: Int,
   limits: Limits,
+  excluded: Set<Id>,
   cache: LinkCache<Id>,
 ) -> Bool {
-  every id in ids { is_too_large(id, records, budget, limits, cache) }
+  every id in ids { is_misfit(id, records, budget, limits, excluded, cache) }
 }
 
-// The record's candidates have each been admitted or passed over.
+// The record's candidates have each been admitted or passed over, unless they're excluded.
 spec fn is_followed<Id: Key>(
   from: Id,
   record: Record<Id>,
   limits: Limits,
   records: Records<Id>,
   passed_over: Set<Id>,
+  excluded: Set<Id>,
   given_up: [GivenUpLink<Id>],
 ) -> Bool {
   every id: Id {
-    if is_candidate(id, from, record, given_up, limits) { records.has(id) or passed_over.has(id) }
+    if is_candidate(id, from, record, given_up, limits) {
+      records.has(id) or passed_over.has(id) or excluded.has(id)
+    }
   }
 }
 
-// The lead's link has been given up, or else each of its candidates has had its try.
+// The lead's link has been given up, or else each of its candidates has had its try or is excluded.
 spec fn is_spent<Id: Key>(
   lead: Lead<Id>,
   records: Records<Id>,
   passed_over: Set<Id>,
+  excluded: Set<Id>,
   given_up: [GivenUpLink<Id>],
 ) -> Bool {
-  are_tried(lead.candidates, records, passed_over)
+  are_tried(lead.candidates, records, passed_over, excluded)
     or any link in given_up { is_lead_of(lead, link) }
 }
 
-spec fn are_tried<Id: Key>(ids: [Id], records: Records<Id>, passed_over: Set<Id>) -> Bool {
-  every id in ids { records.has(id) or passed_over.has(id) }
+spec fn are_tried<Id: Key>(
+  ids: [Id],
+  records: Records<Id>,
+  passed_over: Set<Id>,
+  excluded: Set<Id>,
+) -> Bool {
+  every id in ids { records.has(id) or passed_over.has(id) or excluded.has(id) }
 }
 
 spec fn is_lead_of<Id: Key>(lead: Lead<Id>, link: GivenUpLink<Id>) -> Bool {
@@ -99,22 +109,24 @@ proof fn misfit_is_too_large<Id: Key + Copy>(
   }
 }
 
-proof fn stay_too_large<Id: Key + Copy>(
+proof fn stay_misfits<Id: Key + Copy>(
   before: Records<Id>,
   after: Records<Id>,
   budget: Int,
   limits: Limits,
+  excluded: Set<Id>,
   cache_before: LinkCache<Id>,
   cache_after: LinkCache<Id>,
 ) {
   require keeps_records(before, after), keeps_entries(cache_before, cache_after)
   claim every id: Id {
-    if is_too_large(id, before, budget, limits, cache_before) {
-      is_too_large(id, after, budget, limits, cache_after)
+    if is_misfit(id, before, budget, limits, excluded, cache_before) {
+      is_misfit(id, after, budget, limits, excluded, cache_after)
     }
   } by {
     still_need_more(before.keys() + [id], after.keys() + [id], cache_before, cache_after)
     still_need_more([id], [id], cache_before, cache_after)
+    stay_kept_out(excluded, cache_before, cache_after)
   }
 }
 
@@ -124,14 +136,15 @@ proof fn stay_given_up<Id: Key + Copy>(
   after: Records<Id>,
   budget: Int,
   limits: Limits,
+  excluded: Set<Id>,
   cache_before: LinkCache<Id>,
   cache_after: LinkCache<Id>,
 ) {
   require keeps_records(before, after), keeps_entries(cache_before, cache_after)
-  require gives_up_only_after_misses(given_up, before, budget, limits, cache_before)
-  claim gives_up_only_after_misses(given_up, after, budget, limits, cache_after)
+  require gives_up_only_after_misses(given_up, before, budget, limits, excluded, cache_before)
+  claim gives_up_only_after_misses(given_up, after, budget, limits, excluded, cache_after)
 
-  stay_too_large(before, after, budget, limits, cache_before, cache_after)
+  stay_misfits(before, after, budget, limits, excluded, cache_before, cache_after)
 }
 
 // The latest misses and the next candidate are the records that `outlasts_patience` asks for.
@@ -143,16 +156,20 @@ proof fn misses_outlast_patience<Id: Key + Copy>(
   records: Records<Id>,
   budget: Int,
   limits: Limits,
+  excluded: Set<Id>,
   cache: LinkCache<Id>,
 ) {
   require source < records.size
   require is_true_lead(lead, records.key_at(source), records.value_at(source), limits)
   require limits.patience is some(patience) and misses.size == patience
   require has_no_repeats(misses), not misses.has(next)
+  require not excluded.has(next), every id in misses { not excluded.has(id) }
   require has_all(lead.candidates, misses), lead.candidates.has(next)
-  require every id in misses { is_too_large(id, records, budget, limits, cache) }
+  require every id in misses { is_misfit(id, records, budget, limits, excluded, cache) }
   claim every link: GivenUpLink<Id> {
-    if is_lead_of(lead, link) { outlasts_patience(link, records, budget, limits, cache) }
+    if is_lead_of(lead, link) {
+      outlasts_patience(link, records, budget, limits, excluded, cache)
+    }
   } by {
     // They're no more than the candidates, so they fit in a List.
     pigeonhole(misses + [next], id => id, lead.candidates)

@@ -1,0 +1,63 @@
+// Why a record that's kept out stays out, and makes no difference to the other seeds.
+
+part of slices
+
+// These links require an excluded record, or list one as a part.
+spec fn brings_excluded<Id: Key>(links: [Link<Id>], excluded: Set<Id>) -> Bool {
+  any id in excluded { is_brought(id, links) }
+}
+
+proof fn bringing_keeps_out<Id: Key + Copy>(
+  candidate: Id,
+  id: Id,
+  excluded: Set<Id>,
+  cache: LinkCache<Id>,
+) {
+  require is_needed(id, [candidate], cache), cache.has(id), brings_excluded(cache[id], excluded)
+  claim is_kept_out(candidate, excluded, cache)
+
+  prove every other: Id {
+    if is_brought(other, cache[id]) { is_needed(other, [candidate], cache) }
+  }
+}
+
+proof fn excluded_is_kept_out<Id: Key + Copy>(id: Id, excluded: Set<Id>, cache: LinkCache<Id>) {
+  claim if excluded.has(id) { is_kept_out(id, excluded, cache) }
+
+  prove is_needed(id, [id], cache)
+}
+
+proof fn stay_kept_out<Id: Key + Copy>(
+  excluded: Set<Id>,
+  before: LinkCache<Id>,
+  after: LinkCache<Id>,
+) {
+  require keeps_entries(before, after)
+  claim every id: Id {
+    if is_kept_out(id, excluded, before) { is_kept_out(id, excluded, after) }
+  }
+}
+
+// A complete slice that had one of these would have an excluded record too.
+proof fn kept_out_stay_out<Id: Key + Copy>(
+  kept_out: [Id],
+  records: Records<Id>,
+  excluded: Set<Id>,
+  before: LinkCache<Id>,
+  after: LinkCache<Id>,
+) {
+  require are_kept_out(kept_out, excluded, before), keeps_entries(before, after)
+  require is_complete(records), is_cached(records, after), avoids(after, excluded)
+  claim every id in kept_out { not records.has(id) }
+
+  prove is_closed(records.keys(), before)
+}
+
+// The next seed has had its try, which changed the seeds kept out from `before` to `after`.
+proof fn eligible_grows<Id: Key + Copy>(seeds: [Id], next: Id, before: [Id], after: [Id]) {
+  require every seed in seeds { after.has(seed) == before.has(seed) }
+  claim eligible(seeds + [next], after)
+    == if after.has(next) { eligible(seeds, before) } else { eligible(seeds, before) + [next] }
+
+  prove eligible(seeds, after) == eligible(seeds, before)
+}
