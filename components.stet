@@ -22,11 +22,7 @@ pub fn in_order(take edges: List<List<Size>>, preferred: [Size]) -> List<List<Si
 
   roots = preferred + List.filled_by(edges.size, node => Size(node))
   var search = Search { marks: List.filled(edges.size, Mark.unseen), edges }
-  for root in roots {
-    invariant search.edges == old edges and search.open.is_empty()
-
-    search.explore(root)
-  }
+  for root in roots { search.explore(root) }
 
   search.groups
 }

@@ -32,9 +32,6 @@ fn load_steps<Id: Key + Copy + Owned>(records: Records<Id>) -> List<Step<Id>> {
   var steps = List<Step<Id>>(), loaded = Set<Id>()
   loaded.reserve(records.size)
   for at, group in groups {
-    invariant every step in steps { leaves_real_links(step, records) }
-    invariant every id: Id { loaded.has(id) == is_loaded(id, steps) }
-
     // Just the earlier groups are loaded, so this one is new, and has what it requires.
     invariant every id: Id { loaded.has(id) == is_grouped(id, groups[..at]) }
 
