@@ -56,7 +56,7 @@ A record's *distance* is the number of optional and one-to-many links that led t
 | `:parts(name, ids)` | As for one-to-many, but the record is never in the slice without all of the targets. | Parts count toward `required`. No depth, fan-out or patience cuts the list short. |
 
 `patience` is 100 unless you set another number, as in `Limits { patience: 20 }`, or turn it off with `Limits { patience: none }`. With 0, no target of a one-to-many link is tried. It doesn't apply to seeds, or to the other kinds of link.
-- Each one-to-many link of each record counts its own misses. A target that's tried and passed over, for the budget or for `required`, adds one. One that's tried and admitted sets the count back to 0. One that's already in the slice, or has had its try, leaves it alone.
+- Each one-to-many link of each record counts its own misses. A target that's tried and passed over, for the budget, for `required` or for an excluded record in its bundle, adds one. One that's tried and admitted sets the count back to 0. One that's already in the slice, has had its try or is itself excluded leaves it alone.
 - If a target is about to be tried and the count has reached the patience, the link is *given up*, and the search goes on with the next link. The remaining targets aren't read or tried through it, but another link may still bring them in.
 - A link isn't given up if it has nothing left to try within its depth and fan-out, or if the slice is full.
 
@@ -106,11 +106,51 @@ left out line 1: needs 4 records (4 new, with room for 3)
 
 A part doesn't bring its owner unless its own links say so. It has its owner's distance, unless it was already in the slice, and its own links are followed like any record's. A list of parts may be empty, repeat a target or name its own record, and parts may be shared or form loops. Each record counts once.
 
+## Keeping records out
+If some records must never be copied, list their ids as `excluded`. They stay out of the slice, and your function is never called for them.
+
+```stet
+import local/slices { Link }
+
+fn links_of(id: Text) -> List<Link<Text>> {
+  match id {
+    "ann" => [:optional("invited_by", "admin")]
+    "audit" => [:required("author_id", "admin")]
+    else => []
+  }
+}
+
+fn main() {
+  slice = slices.extract<Text>(["audit", "ann", "admin"], 10, links_of, excluded: ["admin"])
+  for id, _ in slice.records { Console.print("copy {id}") }
+  for link in slice.dropped_links { Console.print("leave {link.name} of {link.from} empty") }
+  for seed in slice.kept_out_seeds { Console.print("kept out {seed}") }
+}
+```
+
+The audit can't exist without its author, so it stays out too:
+
+```text
+copy ann
+leave invited_by of ann empty
+kept out audit
+kept out admin
+```
+
+A record is *kept out* if it's excluded, or if any record of its bundle is. So excluding one of an order's parts keeps out the order, and all that requires the order.
+- The list is empty by default. It may be in any order, repeat an id, or name one that doesn't exist.
+- A seed that's kept out is in `kept_out_seeds`. It's never refused, since no budget would help.
+- The search doesn't go on through a record that's kept out, though other links may still bring in what lies beyond. An optional link to it is left empty, and listed as dropped. It still takes its place in a fan-out of either kind.
+- A one-to-many link skips an excluded target without a try, which leaves its count of misses alone. A link with only excluded targets left isn't given up.
+- A target that's kept out by another record of its bundle has to be tried to find that out, so it's a miss.
+- An excluded id can still be named in other records' `links`, and in the links to leave empty.
+
 ## What you get
 | Field | What it holds |
 |-|-|
 | `records` | Each id, with its `reason`, `distance` and `links`. A reason is `:seed`, or the record and link that led to it. |
 | `refused_seeds` | Each seed that didn't fit, with the `size` that it needs alone, how many of those records were `missing`, and the `room` that was left. |
+| `kept_out_seeds` | The seeds that your exclusions keep out, once each, in the order of the seeds. |
 | `loading_order` | Steps that `:load` one record, `:load_together` a loop of required links, or `:fill_in` an optional link that was postponed to break a loop. |
 | `dropped_links` | The optional links that stay empty, because their targets aren't in the slice. |
 | `given_up_links` | The links that were given up, in the order that it happened, each as its record (`from`) and its `name`. If there are none, the slice is the one that you'd get with patience off. |
@@ -121,14 +161,16 @@ Your function is called at most once for each record. A slice of 200,000 records
 - Patience isn't a limit on all the calls together. Every one-to-many link can use the whole of it, and every optional link is tried unless you set `optional.depth` or `optional.fan_out`.
 - A candidate's bundle is read until it outgrows the room that's left, so one with a million parts is passed over without reading any of them. Many such candidates take time in proportion to their number times the budget, unless you set `required`. Then each costs at most one pass over its own links and lists of parts, and over those of `required` other records.
 - A refused seed's bundle is read to its end, to find its size. To stop that, have your function fail. Each refused seed is measured separately, so the time is their number times their size: about 12 s if all 20,000 records of a chain are seeds, and about 2 s if all 5,000 lines of one order are.
+- A bundle is read no further once an excluded record turns up in it. Each seed that's kept out is searched separately up to that point, so it's just as slow if all 20,000 records of a chain are seeds and the last is excluded.
 
 ## What's proved
-These hold for every slice that's returned, whatever the seeds, budget, limits and links. They're the claims of `extract`, whose terms are in rules.stet.
+These hold for every slice that's returned, whatever the seeds, budget, limits, exclusions and links. They're the claims of `extract`, whose terms are in rules.stet.
 
 The records:
 - No record lacks one that it requires, or any of its parts.
 - The slice has no more records than the budget.
-- Every seed is either in the slice or among the refused seeds, and never both.
+- No excluded record is in the slice. Nor is one ever read by `read_links`, which makes the package's only call of your function.
+- Every seed is in the slice, among the refused seeds or among those kept out, and only one of those.
 - Each record's reason is true: it's a seed, or the named link of an earlier record leads to it, within the depth and fan-out. Its distance is right for that path.
 
 The loading order:
@@ -142,12 +184,13 @@ If your function changes nothing and uses no ports:
 - Each record's `links` are the ones that your function gives.
 - A seed that fits is never refused. One is refused only if it and the seeds admitted before it, with their bundles, are more than the budget.
 - A refused seed's `size`, `missing` and `room` are exact, with parts counted.
-- A target within the depth and fan-out is left out only if it wouldn't fit in the finished slice, or has more than `required` other records in its whole bundle, or each link that leads to it within those limits is listed as given up.
-- A link is listed as given up only if a patience is set. It's a one-to-many link of a record in the slice. Within its depth and fan-out, it has `patience` different targets that are too large in one of those two ways, and at least one other.
+- A seed is listed as kept out only if its bundle has an excluded record, and a refused seed's bundle has none.
+- A target within the depth and fan-out is left out only if it wouldn't fit in the finished slice, or has more than `required` other records in its whole bundle, or has an excluded record in that bundle, or each link that leads to it within those limits is listed as given up.
+- A link is listed as given up only if a patience is set. It's a one-to-many link of a record in the slice. Within its depth and fan-out, it has `patience` different targets that are too large in one of those two ways or are kept out, and at least one other. None of them is itself excluded.
 
 Each time that a one-to-many link is followed (these are the claims of `follow`, in choosing.stet):
 - No more than `patience` of its targets are tried and passed over in a row.
-- It's given up only after exactly that many, and just if it's left with a target to try while the slice has room.
+- It's given up only after exactly that many, and just if it's left with a target to try while the slice has room. An excluded target isn't one to try.
 
 ### Where the proofs stop
 - They're made for any fixed database with Ints for ids, for any live one with Texts (both in proved.stet), and for the demo's records. Other types of id run the same code.
@@ -161,6 +204,7 @@ On examples, and on generated databases against plain models and a pretend datab
 - A bundle comes in breadth first, and the first link to reach a record gives its reason.
 - If no link is given up, the slice is the one that you'd get with patience off.
 - `given_up_links` has each link that was given up once, in order, and no other.
+- `kept_out_seeds` has only seeds, once each and in their order.
 - Every seed in the slice has the reason `:seed`.
 - Your function is called at most once for each record, and only for the seeds, the targets that are tried and their bundles.
 - A link is postponed only if it's on a loop of required and optional links, so never on one that needs a parts link to close it. Fill-ins come after all the loads.
@@ -168,6 +212,6 @@ On examples, and on generated databases against plain models and a pretend datab
 On examples alone:
 - Your function's failure reaches you.
 - Patience is 100 by default.
-- A candidate is read no further than `required` and the room that's left allow.
+- A candidate is read no further than `required` and the room that's left allow, and no bundle is read further once an excluded record turns up.
 - The shapes in test/large.stet don't take quadratic time. Those under "What it costs" can, even with `required` set if many candidates lead to one record with very many links or parts.
 - The examples above run in another project, which doesn't have to repeat these proofs (test/importer.sh).

@@ -17,7 +17,7 @@ readme_block() {
 stet new "$scratch/user" tool empty
 cd "$scratch/user"
 stet add "$package" local/slices
-for example in 1 2; do
+for example in 1 2 3; do
   readme_block stet $example > src/main.stet
   stet run src/main.stet > "$scratch/printed"
   readme_block text $example | diff - "$scratch/printed"
