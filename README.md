@@ -164,39 +164,46 @@ Your function is called at most once for each record. A slice of 200,000 records
 - A bundle is read no further once an excluded record turns up in it. Each seed that's kept out is searched separately up to that point, so it's just as slow if all 20,000 records of a chain are seeds and the last is excluded.
 
 ## What's proved
-These hold for every slice that's returned, whatever the seeds, budget, limits, exclusions and links. They're the claims of `extract`, whose terms are in rules.stet.
+These hold for every slice that's returned, whatever the seeds, budget, limits, exclusions and links. They're the claims of `extract` in slices.stet and of `follow` in choosing.stet, whose terms are in rules.stet.
 
 The records:
 - No record lacks one that it requires, or any of its parts.
 - The slice has no more records than the budget.
-- No excluded record is in the slice. Nor is one ever read by `read_links`, which makes the package's only call of your function.
-- Every seed is in the slice, among the refused seeds or among those kept out, and only one of those.
+- No excluded record is in the slice.
+- The package's routine for reading a record, `read_links`, is never given an excluded one. That your function is called in no other way is only tested.
+- Every seed is in the slice, refused or kept out, and only one of those.
 - Each record's reason is true: it's a seed, or the named link of an earlier record leads to it, within the depth and fan-out. Its distance is right for that path.
 
 The loading order:
-- It loads each record of the slice exactly once, and no step refers to a record that isn't there yet.
+- It loads each record of the slice exactly once, and no step refers to a record that a later step loads, or that isn't in the slice.
 - Records load together only if each requires all the others, directly or not, by required links alone. One that's alone in such a step requires itself.
 - A record leaves empty just those of its optional links whose targets aren't loaded yet.
 - Each of those links is filled in afterward if its target is in the slice, and nothing else is filled in.
 - `dropped_links` has just the optional links that lead out of the slice.
 
-If your function changes nothing and uses no ports:
+Patience, each time that a one-to-many link is followed:
+- No more than `patience` of its targets are tried and passed over in a row.
+- The link is given up only after exactly that many misses in a row, and only if the slice still has room and the link still has a target to try. An excluded target isn't one to try.
+- Otherwise it's followed until the slice is full, or it has nothing left to try.
+
+### Proved only if your function has no effects
+The rules above go by the `links` that the slice holds for each record. The next ones go by your function's own answers, so they're proved only if it changes nothing and uses no ports. A function that queries a database uses a port. The same code runs for it, but these proofs don't cover it.
 - Each record's `links` are the ones that your function gives.
-- A seed that fits is never refused. One is refused only if it and the seeds admitted before it, with their bundles, are more than the budget.
+- A seed that fits is never refused. It fits if its bundle and those of the seeds admitted before it are within the budget together.
 - A refused seed's `size`, `missing` and `room` are exact, with parts counted.
 - A seed is listed as kept out only if its bundle has an excluded record, and a refused seed's bundle has none.
-- A target within the depth and fan-out is left out only if it wouldn't fit in the finished slice, or has more than `required` other records in its whole bundle, or has an excluded record in that bundle, or each link that leads to it within those limits is listed as given up.
-- A link is listed as given up only if a patience is set. It's a one-to-many link of a record in the slice. Within its depth and fan-out, it has `patience` different targets that are too large in one of those two ways or are kept out, and at least one other. None of them is itself excluded.
-
-Each time that a one-to-many link is followed (these are the claims of `follow`, in choosing.stet):
-- No more than `patience` of its targets are tried and passed over in a row.
-- It's given up only after exactly that many, and just if it's left with a target to try while the slice has room. An excluded target isn't one to try.
+- A target within the depth and fan-out is left out only for one of these reasons:
+  - Its bundle wouldn't fit in the finished slice.
+  - Its bundle has more than `required` other records, counting those already in the slice.
+  - Its bundle has an excluded record.
+  - Every link that leads to it within the depth and fan-out is listed as given up.
+- A link is listed as given up only if a patience is set, and it's a one-to-many link of a record in the slice. Within its depth and fan-out, it has more than `patience` different targets that you didn't exclude, and one of the first three reasons is true of at least `patience` of them.
 
 ### Where the proofs stop
-- They're made for any fixed database with Ints for ids, for any live one with Texts (both in proved.stet), and for the demo's records. Other types of id run the same code.
-- They don't say that `extract` returns, or that it never panics. It won't return if a seed requires an endless chain and your function never fails.
-- They would still hold if `required` were ignored, or if it also counted records that are already in the slice.
-- They know a listed link by its record and name. So if two one-to-many links of a record share a name and one is given up, it isn't proved of either that its targets get in when they fit.
+- They're made for three kinds of id: Ints with any fixed database, Texts with any live one (both in proved.stet), and the demo's. Other types of id run the same code.
+- They don't say that `extract` returns, how long it takes, or that it never panics. It won't return if a seed requires an endless chain and your function never fails.
+- They don't say that the `required` limit is obeyed, or that it counts only new records. Both are only tested.
+- They know a given-up link by its record and name. So if two one-to-many links of a record share a name and one is given up, it isn't proved that the other's targets get in when they fit.
 
 ### What's only tested
 On examples, and on generated databases against plain models and a pretend database:
@@ -206,7 +213,7 @@ On examples, and on generated databases against plain models and a pretend datab
 - `given_up_links` has each link that was given up once, in order, and no other.
 - `kept_out_seeds` has only seeds, once each and in their order.
 - Every seed in the slice has the reason `:seed`.
-- Your function is called at most once for each record, and only for the seeds, the targets that are tried and their bundles.
+- Your function is never called for an excluded record. It's called at most once for each other record, and only for the seeds, the targets that are tried and their bundles.
 - A link is postponed only if it's on a loop of required and optional links, so never on one that needs a parts link to close it. Fill-ins come after all the loads.
 
 On examples alone:
