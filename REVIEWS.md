@@ -43,3 +43,23 @@ The three runs of 100,000 with an exclusion shared a four-core machine. The othe
 Both are as README.md and NOTES.md say, but could hurt a user.
 1. **Excluding an administrator can empty a slice.** A shop has a one-to-many link to a million orders, and only the first 100 require the administrator, who created them. With her excluded, a budget of 1,000 and default limits, the slice is the shop alone, and the link is listed as given up. Had those 100 orders been excluded by id, they'd have been skipped for free. Should a target that's kept out by its bundle use up patience? This is the second open question in NOTES.md.
 2. **Many refused seeds are slow.** The first 20,000 entries of that ledger as seeds, with a budget of 1,000, take 18 s, and half as many take 4 s. With a budget that holds them all, it's 0.01 s. The owner has settled that sizes are exact whatever they cost, so this only matters if users will pass whole tables as seeds.
+
+## 2027-01-08, second review, at 952119e
+No new bug. The code hasn't changed since the review above, so its bug is still open.
+
+### What I tried
+Only what that review didn't, again from projects that add the package as a user would.
+- Slices of 200,000 records in seven shapes, inside a user's own `stet test`, by `stet run`, and as JavaScript and Wasm. The package's tests pass as both of those too. A user's `stet release` passes, and so does `stet prove` under `must only panic explicitly`.
+- 40 databases of 3,000 files, read by the neighbor function, with the excluded records' files deleted. Taking all 40 slices at once in tasks gave the same loading orders as taking them in turn. Each order then loaded into SQLite with foreign keys on, with one statement for each `:load_together`. No part was missing, and every link ended up in place or listed as dropped.
+- The package before exclusions (9c29f88) against today's, with nothing excluded. 20,000 generated databases gave the same answers and the same calls in the same order, and four large shapes took about the same time.
+- One database of 200,000 records under 24 spellings of its ids, including 300-byte texts that barely differ, UUIDs, i128s, composite keys, recursive variants and Decimals. All gave the same records in the same order, and loaded them in the same order, each in under 3 s.
+- The other gaps that README.md and NOTES.md name, which gave the list below.
+
+### For the owner to decide
+Worst first. README.md names the first two, and isn't clear on the third.
+1. **A shared record that's too large takes minutes, with default limits and nothing excluded.** The seed is a shop, with a one-to-many link to n customers. Each has a one-to-many link to 10 orders. Each order requires its customer and the one price list, which has 10n parts. The budget is 10n, so no order fits, and the slice is rightly the shop and its customers. That takes 15 s for 2,000 customers, 2 minutes for 5,000 and 8 minutes for 10,000, though only 110,002 records are read. With `required: 100`, or a budget that holds everything, 10,000 take under half a second.
+   - The ledger of the bug above does the same with no exclusion, if it has 2n older entries and so outgrows the budget: 37 s for 20,000 payments.
+   - `required` isn't always a cure. 40,000 users are the seeds, each with one order that requires the tenant. Its parts are those users and then 200 more. With `required: 100` and a budget of 400,000, that takes 14 s, and half as many take 3 s.
+   - The owner has accepted such a cost only for refused seeds. Should it be mended along with that bug?
+2. **Filling the last place can still read whole tables.** The seeds are 999 customers, each with 5 one-to-many links of 100 children. Each child requires a record of its own. With default limits, a budget of 1,000 makes 500,499 calls, which is every child, and admits none of them. No link is listed as given up, so nothing tells the user. A budget of 999 makes 999 calls, and 1,001 makes 1,001. It's the harm that patience was added to stop, but each link counts its own misses. Should there be a limit for the whole search?
+3. **A seed that was refused or kept out uses up patience when a link leads to it.** The seeds are B and H. B has three parts, H has a one-to-many link to B and A, the budget is 3 and the patience is 1. The slice is H alone, and the link is given up. It's the same if B requires an excluded record instead. With the default patience, 100 such seeds at the head of a link lose all 1,000 good targets behind them, and 99 lose none. README.md says that seeds "are tried", and that a target that "has had its try" isn't a miss, which would give H and A. NOTES.md speaks only of a try "as a candidate". Its reason for counting a kept-out target, that it has to be read, doesn't hold for a seed that's been read already. Should a seed's try count?
