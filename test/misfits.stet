@@ -1,0 +1,83 @@
+// Takes slices of databases in which many records can't get in, all for the same reason.
+
+import slices { Limits, Link, Slice }
+import tasks
+
+const size = 100_000
+
+// Each slice takes under a second, and would take minutes if its work were quadratic.
+const time_limit = 10s
+
+// The links of each record that has any.
+type Database = Map<Text, List<Link<Text>>>
+
+data Run { slice: Slice<Text>, calls: Int }
+
+fn run(shape: Str, database: Database, seeds: [Text], budget: Size, excluded: [Text] = []) -> Run {
+  tasks.isolated(limits: tasks.Limits { cpu: :total(time_limit) }, () => {
+    var calls = 0
+    slice = slices.extract(seeds, budget, id => {
+      calls += 1
+      database.get(id) else []
+    }, Limits {}, excluded)
+
+    Run { slice, calls }
+  }) catch tasks.StopReport(report) {
+    panic("{shape}: {report}")
+  }
+}
+
+fn check(shape: Str, what: Str, is_right: Bool) {
+  if not is_right { panic("{shape}: wrong {what}") }
+}
+
+fn numbered(prefix: Str, count: Size) -> List<Text> { List.filled_by(count, at => "{prefix}{at}") }
+
+// The entries are E0, E1 and so on, and each requires the one before it.
+fn ledger(count: Size) -> Database {
+  var database = Database()
+  for at in 1..count { database["E{at}"] = [:required("previous", "E{at - 1}")] }
+  database
+}
+
+// H lists the payments, which have optional links to the ledger's last entries. None of those fits.
+fn drop_entries(shape: Str, entries: Size, payments: [Text], excluded: [Text]) {
+  var database = ledger(entries)
+  database["H"] = [:one_to_many("payments", payments)]
+  for at in 0..size {
+    database["P{at}"] = [:optional("entry", "E{entries - size + at}")]
+  }
+
+  slice = run(shape, database, ["H"], 2 * size + 1, excluded).slice
+  check(shape, "records", slice.records.keys() == ["H"] + payments)
+  check(shape, "dropped links", slice.dropped_links.size == size)
+  check(shape, "links given up", slice.given_up_links.is_empty())
+}
+
+fn keep_out(shape: Str, database: Database, seeds: [Text], excluded: Text) {
+  for budget in [2 * size + 1, 10] {
+    slice = run(shape, database, seeds, budget, [excluded]).slice
+    check(shape, "records", slice.records.is_empty() and slice.refused_seeds.is_empty())
+    check(shape, "seeds kept out", slice.kept_out_seeds == seeds)
+  }
+}
+
+fn keep_out_orders() {
+  orders = numbered("O", size)
+  users = numbered("U", size)
+  var database = Database()
+  database["T"] = [:parts("users", users)]
+  for id in orders + users { database[id] = [:required("tenant", "T")] }
+  keep_out("orders whose tenant has an excluded part", database, orders, users[size - 1])
+}
+
+fn main() {
+  payments = numbered("P", size)
+  drop_entries("a ledger with an excluded entry", size, payments, ["E0"])
+  drop_entries("that ledger from its end", size, payments.reversed(), ["E0"])
+
+  entries = numbered("E", size)
+  keep_out("its entries as seeds", ledger(size), entries, "E0")
+  keep_out("its entries as seeds, from its end", ledger(size), entries.reversed(), "E0")
+  keep_out_orders()
+}
