@@ -14,6 +14,7 @@ type Database = Map<Text, List<Link<Text>>>
 data Run { slice: Slice<Text>, calls: Int }
 
 fn run(shape: Str, database: Database, seeds: [Text], budget: Size, excluded: [Text] = []) -> Run {
+  Console.print(shape)
   tasks.isolated(limits: tasks.Limits { cpu: :total(time_limit) }, () => {
     var calls = 0
     slice = slices.extract(seeds, budget, id => {
@@ -22,13 +23,7 @@ fn run(shape: Str, database: Database, seeds: [Text], budget: Size, excluded: [T
     }, Limits {}, excluded)
 
     Run { slice, calls }
-  }) catch tasks.StopReport(report) {
-    panic("{shape}: {report}")
-  }
-}
-
-fn check(shape: Str, what: Str, is_right: Bool) {
-  if not is_right { panic("{shape}: wrong {what}") }
+  })
 }
 
 fn numbered(prefix: Str, count: Size) -> List<Text> { List.filled_by(count, at => "{prefix}{at}") }
@@ -49,16 +44,17 @@ fn drop_entries(shape: Str, entries: Size, payments: [Text], excluded: [Text]) {
   }
 
   slice = run(shape, database, ["H"], 2 * size + 1, excluded).slice
-  check(shape, "records", slice.records.keys() == ["H"] + payments)
-  check(shape, "dropped links", slice.dropped_links.size == size)
-  check(shape, "links given up", slice.given_up_links.is_empty())
+  if slice.records.keys() != ["H"] + payments { panic("the wrong records got in") }
+  if slice.dropped_links.size != size { panic("the wrong links were dropped") }
+  if not slice.given_up_links.is_empty() { panic("a link was given up") }
 }
 
 fn keep_out(shape: Str, database: Database, seeds: [Text], excluded: Text) {
   for budget in [2 * size + 1, 10] {
     slice = run(shape, database, seeds, budget, [excluded]).slice
-    check(shape, "records", slice.records.is_empty() and slice.refused_seeds.is_empty())
-    check(shape, "seeds kept out", slice.kept_out_seeds == seeds)
+    if not slice.records.is_empty() { panic("a record got in") }
+    if not slice.refused_seeds.is_empty() { panic("a seed was refused") }
+    if slice.kept_out_seeds != seeds { panic("the wrong seeds were kept out") }
   }
 }
 

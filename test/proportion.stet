@@ -1,0 +1,110 @@
+// Leaving records out should take about as long as admitting them would. This tries each way of
+// putting together a large core, many records that lead into it, and a reason for it to stay out.
+
+import random
+import slices { Limits, Link, Slice }
+import tasks
+
+// The number of records that are tried. The core has three times as many.
+const size = 10_000
+const core_size = 3 * size
+
+// The core is records 0 to `top`, and the bundle of each of its last `size` records has record 0.
+const top = core_size - 1
+
+type Core = chain | ladder | parts | parts_with_products
+
+// Where in the core each record that's tried leads, in the order that they're tried.
+type Entries = all_at_top | rising | falling | shuffled
+
+// What lies between a record that's tried and the core.
+type Bridge = nothing | own_record | own_and_shared_records
+
+// A record's id is its position.
+type Database = List<List<Link<Int>>>
+
+data Shape { name: Text, database: Database, tried: List<Int> }
+
+fn core_links(core: Core, id: Int) -> List<Link<Int>> {
+  half = core_size / 2
+  match core {
+    :chain => if id > 0 { [:required("previous", id - 1)] } else { [] }
+    :ladder => if id > 1 { [:required("previous", id - 1), :required("older", id - 2)] } else { [] }
+    :parts if id == top => [:parts("all", List.filled_by(top, at => top - 1 - at))]
+    :parts => [:required("owner", top)]
+    :parts_with_products if id == top => [:parts("all", List.filled_by(half, at => top - at))]
+    :parts_with_products if id >= half => [:required("owner", top), :required("product", id - half)]
+    :parts_with_products => []
+  }
+}
+
+fn entry_ids(entries: Entries) -> List<Int> {
+  var ids = List.filled_by(size, at => core_size - size + at), rng = random.new(1)
+  match entries {
+    :all_at_top => return List.filled(size, top)
+    :rising => {}
+    :falling => ids.reverse()
+    :shuffled => rng.shuffle(edit ids)
+  }
+
+  ids
+}
+
+// Returns the new record's id.
+fn add(edit database: Database, take links: List<Link<Int>>) -> Int {
+  database.push(links)
+  database.size - 1
+}
+
+fn shape_of(core: Core, entries: Entries, bridge: Bridge) -> Shape {
+  var database = List.filled_by(core_size, id => core_links(core, id))
+  currency = add(edit database, [])
+  tried = entry_ids(entries).map(entry => match bridge {
+    :nothing => entry
+    :own_record => add(edit database, [:required("entry", entry)])
+    :own_and_shared_records => {
+      line = add(edit database, [:required("entry", entry), :required("currency", currency)])
+      add(edit database, [:required("currency", currency), :parts("lines", [line])])
+    }
+  })
+
+  Shape { name: "{core}, {entries}, {bridge}", database, tried }
+}
+
+// Record -1 has an optional link to each record that's tried.
+fn Shape.slice(self, seeds: [Int], budget: Size, excluded: [Int]) -> Slice<Int> {
+  slices.extract(seeds, budget, id => {
+    if id < 0 { @tried.map(target => :optional("tried", target)) } else { @database[id] }
+  }, Limits {}, excluded)
+}
+
+// How long it may take to leave the records out, by how long it takes to admit them. Searching the
+// core again for each of them would take hundreds of times as long.
+fn Shape.time_limit(self) -> Duration {
+  start = Clock.monotonic()
+  slice = @slice([-1], 10 * size, [])
+  if not slice.dropped_links.is_empty() { panic("a record that fits was left out") }
+  (Clock.monotonic() - start) * 20 + 500ms
+}
+
+fn Shape.check_left_out(self, limit: Duration, seeds: [Int], budget: Size, excluded: [Int]) {
+  Console.print("{@name}: {seeds.size} seeds, a budget of {budget}, and {excluded} excluded")
+  limits = tasks.Limits { cpu: :total(limit) }
+  slice = tasks.isolated(limits: limits, () => @slice(seeds, budget, excluded))
+  if slice.records.any((id, _) => id >= 0) { panic("a record that can't get in was admitted") }
+  if not slice.refused_seeds.is_empty() { panic("a seed was refused") }
+}
+
+fn main() {
+  for core in Core.all {
+    for entries in Entries.all {
+      for bridge in Bridge.all {
+        shape = shape_of(core, entries, bridge)
+        limit = shape.time_limit()
+        shape.check_left_out(limit, [-1], 10 * size, [0])
+        shape.check_left_out(limit, shape.tried, 10 * size, [0])
+        shape.check_left_out(limit, shape.tried, 10, [0])
+      }
+    }
+  }
+}
