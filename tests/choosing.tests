@@ -74,11 +74,12 @@ fn checked_slice(world: World) -> Slice<Int> {
     check_reason(world, slice, id)
   }
 
-  check_seeds(world, slice)
+  seeds_read = check_seeds(world, slice)
   check_bundles(world, slice)
-  tried = check_candidates(world, slice)
+  (tried, candidates_read) = check_candidates(world, slice)
   check_nothing_is_missed(world, slice)
   check_reads(world, tried, asked)
+  expect asked.all(id => seeds_read.has(id) or candidates_read.has(id))
   slice
 }
 
@@ -91,10 +92,28 @@ fn check_reads(world: World, tried: Set<Int>, asked: [Int]) {
   expect Set.of(asked).size == asked.size
 }
 
-// The model tries each seed in turn on whole sets.
-fn check_seeds(world: World, slice: Slice<Int>) {
+// What a search reads if it remembers nothing of those before it. It goes breadth first, and stops
+// once it knows of an excluded record, or of more than `room` new ones.
+fn plain_reads(world: World, start: Int, admitted: Set<Int>, room: Int) -> List<Int> {
+  var known = Set.of([start]), done: Size = 0
+  while done < known.size <= room and not world.excluded.any(id => known.has(id)) {
+    for link in world.links[known.key_at(done)] {
+      if link is :required(_, target) and not admitted.has(target) { known.add(target) }
+      if link is :parts(_, targets) { known.extend(targets.filter(id => not admitted.has(id))) }
+    }
+
+    done += 1
+  }
+
+  copy known.keys()[..done]
+}
+
+// The model tries each seed in turn on whole sets. Returns the records that may be read for them.
+fn check_seeds(world: World, slice: Slice<Int>) -> Set<Int> {
   var admitted = Set<Int>(), refused = Map<Int, Shortfall>(), kept_out = List<Int>()
+  var may_read = Set<Int>()
   for seed in world.seeds {
+    may_read.extend(plain_reads(world, seed, admitted, world.links.size))
     bundle = world.bundle(seed)
     missing = bundle.difference(admitted).size
     room = world.budget - admitted.size
@@ -112,6 +131,8 @@ fn check_seeds(world: World, slice: Slice<Int>) {
   for seed in world.seeds {
     expect slice.records.has(seed) != (refused.has(seed) or kept_out.has(seed))
   }
+
+  may_read
 }
 
 // The slice is one bundle after another, each of them breadth first from a seed or a candidate.
@@ -141,10 +162,11 @@ fn check_bundles(world: World, slice: Slice<Int>) {
 }
 
 // The model starts from what the seeds brought, and gives each target in reach one try, unless it's
-// excluded or its link is given up. Returns the targets that it tried.
-fn check_candidates(world: World, slice: Slice<Int>) -> Set<Int> {
+// excluded or its link is given up. Returns the targets that it tried, and the records that may be
+// read for them.
+fn check_candidates(world: World, slice: Slice<Int>) -> (Set<Int>, Set<Int>) {
   var admitted = Set.of(slice.records.filter((_, record) => record.distance == 0).keys())
-  var tried = Set<Int>(), given_up = List<GivenUpLink<Int>>()
+  var tried = Set<Int>(), given_up = List<GivenUpLink<Int>>(), may_read = Set<Int>()
   for from, _ in slice.records {
     for link in world.links[from] {
       var fits = List<Bool>()  // How each try through this link ended.
@@ -157,6 +179,8 @@ fn check_candidates(world: World, slice: Slice<Int>) -> Set<Int> {
         }
 
         tried.add(target)
+        room = min(world.budget - admitted.size, (world.limits.required else world.budget) + 1)
+        may_read.extend(plain_reads(world, target, admitted, room))
         fits.push(try_to_admit(world, target, edit admitted))
       }
     }
@@ -164,7 +188,7 @@ fn check_candidates(world: World, slice: Slice<Int>) -> Set<Int> {
 
   expect Set.of(slice.records.keys()) == admitted
   expect slice.given_up_links == given_up
-  tried
+  (tried, may_read)
 }
 
 fn ends_in_misses(fits: [Bool], patience: Size?) -> Bool {
