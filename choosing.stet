@@ -8,6 +8,10 @@ type Records<Id: Key> = Map<Id, Record<Id>>
 // What the neighbor function has said so far, even of records that were then left out.
 type LinkCache<Id: Key> = Map<Id, List<Link<Id>>>
 
+// The excluded records, and those that a search has found to lead to one. A later search stops at
+// any of these, so it doesn't have to find the way again.
+type Barred<Id: Key> = Set<Id>
+
 // An optional or one-to-many link to follow, with those of its targets that are within the limits.
 data Lead<Id> { reason: Reason<Id>, candidates: List<Id> }
 
@@ -22,12 +26,14 @@ fn admit_seeds<Id: Key + Copy + Owned, E>(
   seeds: [Id],
   budget: Size,
   excluded: Set<Id>,
+  edit barred: Barred<Id>,
   edit cache: LinkCache<Id>,
   neighbors: fn(Id) -> List<Link<Id>> fails E,
 ) -> (Map<Id, Shortfall>, List<Id>) fails E {
   proved require records.is_empty()
-  proved require avoids(cache, excluded)
+  proved require avoids(cache, excluded) and bars_truly(barred, excluded, cache)
   claim avoids(cache, excluded)
+  claim if succeeds { bars_truly(barred, excluded, cache) }
   claim before read_links<Id>(asked) { not excluded.has(asked) }
   claim if succeeds { records.size <= budget and is_complete(records) }
   claim if succeeds { is_cached(records, cache) and are_seeded(records, seeds) }
@@ -66,7 +72,7 @@ fn admit_seeds<Id: Key + Copy + Owned, E>(
     spec refused_before = refused
     spec cache_before = cache
     if not refused.has(seed) and not kept_out.has(seed) {
-      match admit_seed(edit records, seed, budget, excluded, edit cache, neighbors) {
+      match admit_seed(edit records, seed, budget, excluded, edit barred, edit cache, neighbors) {
         :admitted => {}
         :refused(shortfall) => refused[seed] = shortfall
         :kept_out => kept_out.add(seed)
@@ -94,12 +100,14 @@ fn admit_seed<Id: Key + Copy + Owned, E>(
   seed: Id,
   budget: Size,
   excluded: Set<Id>,
+  edit barred: Barred<Id>,
   edit cache: LinkCache<Id>,
   neighbors: fn(Id) -> List<Link<Id>> fails E,
 ) -> SeedOutcome fails E {
   proved require records.size <= budget and is_complete(records) and is_cached(records, cache)
-  proved require avoids(cache, excluded)
+  proved require avoids(cache, excluded) and bars_truly(barred, excluded, cache)
   claim avoids(cache, excluded)
+  claim if succeeds { bars_truly(barred, excluded, cache) }
   claim before read_links<Id>(asked) { not excluded.has(asked) }
   claim if succeeds {
     records.size <= budget and is_complete(records) and is_cached(records, cache)
@@ -129,9 +137,19 @@ fn admit_seed<Id: Key + Copy + Owned, E>(
   proof excluded_is_kept_out(seed, excluded, cache)
   if excluded.has(seed) { return :kept_out }
   room = budget - records.size
-  bundle = match find_bundle(seed, :seed, records, room, excluded, edit cache, neighbors) {
+  bundle = match find_bundle(
+    seed,
+    :seed,
+    records,
+    room,
+    excluded,
+    edit barred,
+    edit cache,
+    neighbors,
+  ) {
     :found(found) => found
-    :too_large => return measure_shortfall(seed, records, room, excluded, edit cache, neighbors)
+    :too_large =>
+      return measure_shortfall(seed, records, room, excluded, edit barred, edit cache, neighbors)
     :kept_out => return :kept_out
   }
 
@@ -147,12 +165,14 @@ fn measure_shortfall<Id: Key + Copy + Owned, E>(
   records: Records<Id>,
   room: Size,
   excluded: Set<Id>,
+  edit barred: Barred<Id>,
   edit cache: LinkCache<Id>,
   neighbors: fn(Id) -> List<Link<Id>> fails E,
 ) -> SeedOutcome fails E {
   proved require cannot_fit(seed, records, room, cache) and not excluded.has(seed)
-  proved require avoids(cache, excluded)
+  proved require avoids(cache, excluded) and bars_truly(barred, excluded, cache)
   claim avoids(cache, excluded)
+  claim if succeeds { bars_truly(barred, excluded, cache) }
   claim before read_links<Id>(asked) { not excluded.has(asked) }
   claim keeps_entries(old cache, cache)
   claim if succeeds {
@@ -165,7 +185,16 @@ fn measure_shortfall<Id: Key + Copy + Owned, E>(
 
   claim if succeeds and is_true_cache(old cache, neighbors) { is_true_cache(cache, neighbors) }
 
-  whole = match find_bundle(seed, :seed, Map(), Int.max_value(), excluded, edit cache, neighbors) {
+  whole = match find_bundle(
+    seed,
+    :seed,
+    Map(),
+    Int.max_value(),
+    excluded,
+    edit barred,
+    edit cache,
+    neighbors,
+  ) {
     :found(found) => found
     :too_large => panic("no bundle can outgrow the largest Int")
     :kept_out => return :kept_out
@@ -186,13 +215,15 @@ fn admit_neighbors<Id: Key + Copy + Owned, E>(
   budget: Size,
   limits: Limits,
   excluded: Set<Id>,
+  edit barred: Barred<Id>,
   edit cache: LinkCache<Id>,
   neighbors: fn(Id) -> List<Link<Id>> fails E,
 ) -> List<GivenUpLink<Id>> fails E {
   proved require records.size <= budget and is_complete(records) and is_cached(records, cache)
   proved require has_true_reasons(records, seeds, limits)
-  proved require avoids(cache, excluded)
+  proved require avoids(cache, excluded) and bars_truly(barred, excluded, cache)
   claim avoids(cache, excluded)
+  claim if succeeds { bars_truly(barred, excluded, cache) }
   claim before read_links<Id>(asked) { not excluded.has(asked) }
   claim if succeeds { has_true_reasons(records, seeds, limits) }
   claim if succeeds {
@@ -268,6 +299,7 @@ fn admit_neighbors<Id: Key + Copy + Owned, E>(
         budget,
         limits,
         excluded,
+        edit barred,
         edit cache,
         neighbors,
       )
@@ -294,6 +326,7 @@ fn follow<Id: Key + Copy + Owned, E>(
   budget: Size,
   limits: Limits,
   excluded: Set<Id>,
+  edit barred: Barred<Id>,
   edit cache: LinkCache<Id>,
   neighbors: fn(Id) -> List<Link<Id>> fails E,
 ) -> GivenUpLink<Id>? fails E {
@@ -301,8 +334,9 @@ fn follow<Id: Key + Copy + Owned, E>(
   proved require is_cached(records, cache) and has_true_reasons(records, seeds, limits)
   proved require is_true_lead(lead, records.key_at(source), records.value_at(source), limits)
   proved require are_misfits(passed_over, records, budget, limits, excluded, cache)
-  proved require avoids(cache, excluded)
+  proved require avoids(cache, excluded) and bars_truly(barred, excluded, cache)
   claim avoids(cache, excluded)
+  claim if succeeds { bars_truly(barred, excluded, cache) }
   claim before read_links<Id>(asked) { not excluded.has(asked) }
   claim if succeeds { records.size <= budget and is_complete(records) }
   claim if succeeds {
@@ -389,6 +423,7 @@ fn follow<Id: Key + Copy + Owned, E>(
       budget,
       limits,
       excluded,
+      edit barred,
       edit cache,
       neighbors,
     )
@@ -419,13 +454,15 @@ fn admit_candidate<Id: Key + Copy + Owned, E>(
   budget: Size,
   limits: Limits,
   excluded: Set<Id>,
+  edit barred: Barred<Id>,
   edit cache: LinkCache<Id>,
   neighbors: fn(Id) -> List<Link<Id>> fails E,
 ) -> Bool fails E {
   proved require records.size <= budget and is_complete(records) and is_cached(records, cache)
   proved require not records.has(candidate) and not excluded.has(candidate)
-  proved require avoids(cache, excluded)
+  proved require avoids(cache, excluded) and bars_truly(barred, excluded, cache)
   claim avoids(cache, excluded)
+  claim if succeeds { bars_truly(barred, excluded, cache) }
   claim before read_links<Id>(asked) { not excluded.has(asked) }
   claim if succeeds {
     records.size <= budget and is_complete(records) and is_cached(records, cache)
@@ -447,7 +484,7 @@ fn admit_candidate<Id: Key + Copy + Owned, E>(
   }
 
   room = limits.largest_bundle(budget - records.size)
-  if find_bundle(candidate, reason, records, room, excluded, edit cache, neighbors)
+  if find_bundle(candidate, reason, records, room, excluded, edit barred, edit cache, neighbors)
       is :found(bundle) {
     admit(edit records, bundle, distance, cache)
     proof bundle_is_added(old records, records, bundle, candidate, reason, distance, cache)
@@ -509,19 +546,21 @@ fn is_under(count: Size, limit: Size?) -> Bool {
 
 // Returns a candidate and all that its required and parts links lead to, directly or not, apart
 // from what's in `records`. It gives up as soon as it knows of more than `room` of them, or of one
-// that's excluded, so as to read no more than it must.
+// that's barred, so as to read no more than it must.
 fn find_bundle<Id: Key + Copy + Owned, E>(
   candidate: Id,
   take reason: Reason<Id>,
   records: Records<Id>,
   room: Int,
-  excluded: Set<Id>,
+  excluded: Set<Id>,  // Only the claims use these.
+  edit barred: Barred<Id>,
   edit cache: LinkCache<Id>,
   neighbors: fn(Id) -> List<Link<Id>> fails E,
 ) -> Search<Id> fails E {
   proved require not records.has(candidate) and not excluded.has(candidate)
-  proved require avoids(cache, excluded)
+  proved require avoids(cache, excluded) and bars_truly(barred, excluded, cache)
   claim avoids(cache, excluded)
+  claim if succeeds { bars_truly(barred, excluded, cache) }
   claim before read_links<Id>(asked) { not excluded.has(asked) }
   claim if succeeds and result is :found(found) {
     found.has(candidate) and found.size <= room and is_whole(found, records, cache)
@@ -559,8 +598,9 @@ fn find_bundle<Id: Key + Copy + Owned, E>(
     spec bundle_before = bundle
     read_links(id, edit cache, neighbors)
     proof stay_needed(bundle_before, [candidate], cache_before, cache)
-    if not grow_bundle(edit bundle, id, cache[id], records, room, excluded) {
+    if not grow_bundle(edit bundle, id, cache[id], records, room, barred) {
       proof bringing_keeps_out(candidate, id, excluded, cache)
+      barred.extend(trail(bundle, done, cache))
       return :kept_out
     }
 
@@ -588,33 +628,33 @@ fn read_links<Id: Key + Copy + Owned, E>(
 }
 
 // Adds one record's new requirements and parts, but stops once the bundle has outgrown its room.
-// Returns false if it comes to one that's excluded.
+// Returns false if it comes to one that's barred.
 fn grow_bundle<Id: Key + Copy + Owned>(
   edit bundle: Map<Id, Reason<Id>>,
   id: Id,
   links: [Link<Id>],
   records: Records<Id>,
   room: Int,
-  excluded: Set<Id>,
+  barred: Barred<Id>,
 ) -> Bool {
   claim keeps_keys(old bundle, bundle) and adds_brought(old bundle, bundle, id, links)
   claim if result { bundle.size > room or are_met(links, bundle, records) }
-  claim result or brings_excluded(links, excluded)
-  claim if avoids(old bundle, excluded) { avoids(bundle, excluded) }
+  claim result or brings_any(links, barred)
   claim every other, _ in bundle {
-    (old bundle).has(other) or (is_brought(other, links) and not records.has(other))
+    (old bundle).has(other)
+      or (is_brought(other, links) and not records.has(other) and not barred.has(other))
   }
 
   for link in links {
     match link {
       :required(name, target) => if not records.has(target) and not bundle.has(target) {
-        if excluded.has(target) { return false }
+        if barred.has(target) { return false }
         bundle[target] = :required(id, name)
         if bundle.size > room { return true }
       }
       :parts(name, targets) => for target in targets {
         if records.has(target) or bundle.has(target) { continue }
-        if excluded.has(target) { return false }
+        if barred.has(target) { return false }
         bundle[target] = :part(id, name)
         if bundle.size > room { return true }
       }
@@ -623,6 +663,25 @@ fn grow_bundle<Id: Key + Copy + Owned>(
   }
 
   true
+}
+
+// The record at this position, and each that brought the one before, back to the bundle's first.
+fn trail<Id: Key + Copy + Owned>(
+  bundle: Map<Id, Reason<Id>>,
+  at: Size,
+  cache: LinkCache<Id>,  // Only the claims use this.
+) -> List<Id> {
+  proved require at < bundle.size
+  proved require is_explained(bundle, bundle.key_at(0), bundle.value_at(0), cache)
+  claim every id in result { is_needed(bundle.key_at(at), [id], cache) }
+
+  var ids: List<Id> = [bundle.key_at(at)], here = at
+  while here > 0 and bundle.value_at(here) is :required(from, _) | :part(from, _) {
+    ids.push(from)
+    here = bundle.position(from) else panic("a record is brought by another of its bundle")
+  }
+
+  ids
 }
 
 fn admit<Id: Key + Copy + Owned>(

@@ -213,12 +213,20 @@ pub fn extract<Id: Key + Copy + Owned, E>(
   }
 
   excluded_set = Set.of(excluded)
-  var records = Map<Id, Record<Id>>(), cache = Map<Id, List<Link<Id>>>()
+  var records = Map<Id, Record<Id>>(), cache = Map<Id, List<Link<Id>>>(), barred = copy excluded_set
   (refused_seeds, kept_out_seeds) =
-    admit_seeds(edit records, seeds, budget, excluded_set, edit cache, neighbors)
+    admit_seeds(edit records, seeds, budget, excluded_set, edit barred, edit cache, neighbors)
   spec read_for_seeds = cache
-  given_up_links =
-    admit_neighbors(edit records, seeds, budget, limits, excluded_set, edit cache, neighbors)
+  given_up_links = admit_neighbors(
+    edit records,
+    seeds,
+    budget,
+    limits,
+    excluded_set,
+    edit barred,
+    edit cache,
+    neighbors,
+  )
   proof kept_out_stay_out(kept_out_seeds, records, excluded_set, read_for_seeds, cache)
   proof refused_seeds_stay_out(
     refused_seeds,

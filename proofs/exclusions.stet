@@ -2,9 +2,19 @@
 
 part of slices
 
-// These links require an excluded record, or list one as a part.
-spec fn brings_excluded<Id: Key>(links: [Link<Id>], excluded: Set<Id>) -> Bool {
-  any id in excluded { is_brought(id, links) }
+// Every excluded record is barred, and every barred one is kept out.
+spec fn bars_truly<Id: Key + Copy>(
+  barred: Barred<Id>,
+  excluded: Set<Id>,
+  cache: LinkCache<Id>,
+) -> Bool {
+  opaque
+  barred.has_all(excluded) and every id in barred { is_kept_out(id, excluded, cache) }
+}
+
+// These links require one of the records, or list one as a part.
+spec fn brings_any<Id: Key>(links: [Link<Id>], ids: Set<Id>) -> Bool {
+  any id in ids { is_brought(id, links) }
 }
 
 proof fn bringing_keeps_out<Id: Key + Copy>(
@@ -13,7 +23,7 @@ proof fn bringing_keeps_out<Id: Key + Copy>(
   excluded: Set<Id>,
   cache: LinkCache<Id>,
 ) {
-  require is_needed(id, [candidate], cache), cache.has(id), brings_excluded(cache[id], excluded)
+  require is_needed(id, [candidate], cache), cache.has(id), brings_any(cache[id], excluded)
   claim is_kept_out(candidate, excluded, cache)
 
   prove every other: Id {

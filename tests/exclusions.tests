@@ -157,3 +157,19 @@ test "a bundle is read no further once it's known to have an excluded record" {
   expect found.slice.kept_out_seeds == ["S"]
   expect found.asked == ["S"]
 }
+
+test "what a kept-out record requires can still come in with another" {
+  rows: Rows = [
+    ("H", [:optional("a", "A"), :optional("b", "B")]),
+    ("A", [:required("g", "G"), :required("m", "M")]),
+    ("M", [:required("x", "X")]),
+    ("B", [:required("g", "G")]),
+  ]
+
+  expect run(rows, ["H"]).outline() == "H B G"
+}
+
+test "a bundle is read no further once it comes to a record that was found to be kept out" {
+  more: Rows = [("U", [:required("order", "O"), :required("other", "Z")])]
+  expect run(dependents + more, ["S", "U"], each(0, 1, 10)).slice.kept_out_seeds == ["S", "U"]
+}
