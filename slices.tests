@@ -191,6 +191,27 @@ test "a candidate that was passed over can still come in as another's requiremen
   expect slice.records["desk"].reason == :required("drawer", "part_of")
 }
 
+test "a record that fits by itself gets in after one that required it didn't" {
+  rows: Rows = [
+    ("H", [:optional("a", "A"), :optional("l", "L")]),
+    ("A", [:required("l", "L")]),
+    ("L", [:parts("all", ["Y", "Z"])]),
+  ]
+
+  expect slice_of(rows, ["H"], 4).records.keys() == ["H", "L", "Y", "Z"]
+}
+
+test "a record that was over the limit doesn't count against another once it needs less" {
+  rows: Rows = [
+    ("H", [:optional("a", "A"), :optional("w", "W"), :optional("y", "Y"), :optional("b", "B")]),
+    ("A", [:required("w", "W"), :required("y", "Y"), :required("z", "Z")]),
+    ("B", [:required("a", "A")]),
+  ]
+
+  slice = slice_of(rows, ["H"], 10, Limits { required: 2 })
+  expect slice.records.keys() == ["H", "W", "Y", "B", "A", "Z"]
+}
+
 test "the limit on required records doesn't apply to a seed" {
   expect slice_of(shop, ["order 1"], 4, Limits { required: 0 }).records.size == 4
 }

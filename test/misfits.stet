@@ -67,6 +67,26 @@ fn keep_out_orders() {
   keep_out("orders whose tenant has an excluded part", database, orders, users[size - 1])
 }
 
+// H lists 10,000 customers with 10 orders each, and every order requires a list that doesn't fit.
+fn pass_over_orders() {
+  customers = numbered("C", size / 10)
+  var database = Database()
+  database["H"] = [:one_to_many("customers", customers)]
+  database["L"] = [:parts("prices", numbered("price ", size))]
+  for customer in customers {
+    orders = numbered("order of {customer} ", 10)
+    database[customer] = [:one_to_many("orders", orders)]
+    for id in orders {
+      database[id] = [:required("customer", customer), :required("list", "L")]
+    }
+  }
+
+  found = run("orders whose price list is too large", database, ["H"], size)
+  if found.slice.records.keys() != ["H"] + customers { panic("the wrong records got in") }
+  if not found.slice.given_up_links.is_empty() { panic("a link was given up") }
+  if found.calls > 110_002 { panic("there were {found.calls} calls") }
+}
+
 fn main() {
   payments = numbered("P", size)
   drop_entries("a ledger with an excluded entry", size, payments, ["E0"])
@@ -76,4 +96,7 @@ fn main() {
   keep_out("its entries as seeds", ledger(size), entries, "E0")
   keep_out("its entries as seeds, from its end", ledger(size), entries.reversed(), "E0")
   keep_out_orders()
+
+  pass_over_orders()
+  drop_entries("a ledger that's too long", 3 * size, payments, [])
 }
