@@ -20,6 +20,16 @@ type Entries = all_at_top | rising | falling | shuffled
 // What lies between a record that's tried and the core.
 type Bridge = nothing | own_record | own_and_shared_records
 
+// It's less than any bundle that's tried, and more than the longest list of `parts_with_products`.
+const room = size * 7 / 4
+
+data Call {
+  seeds: List<Int> = [-1],
+  budget: Size = 10 * size,
+  required: Size? = none,
+  excluded: List<Int> = [],
+}
+
 // A record's id is its position.
 type Database = List<List<Link<Int>>>
 
@@ -72,25 +82,31 @@ fn shape_of(core: Core, entries: Entries, bridge: Bridge) -> Shape {
 }
 
 // Record -1 has an optional link to each record that's tried.
-fn Shape.slice(self, seeds: [Int], budget: Size, excluded: [Int]) -> Slice<Int> {
-  slices.extract(seeds, budget, id => {
-    if id < 0 { @tried.map(target => :optional("tried", target)) } else { @database[id] }
-  }, Limits {}, excluded)
+fn Shape.slice(self, call: Call) -> Slice<Int> {
+  slices.extract(
+    call.seeds,
+    call.budget,
+    id => {
+      if id < 0 { @tried.map(target => :optional("tried", target)) } else { @database[id] }
+    },
+    Limits { required: call.required },
+    call.excluded,
+  )
 }
 
 // How long it may take to leave the records out, by how long it takes to admit them. Searching the
 // core again for each of them would take hundreds of times as long.
 fn Shape.time_limit(self) -> Duration {
   start = Clock.monotonic()
-  slice = @slice([-1], 10 * size, [])
+  slice = @slice(Call {})
   if not slice.dropped_links.is_empty() { panic("a record that fits was left out") }
   (Clock.monotonic() - start) * 20 + 500ms
 }
 
-fn Shape.check_left_out(self, limit: Duration, seeds: [Int], budget: Size, excluded: [Int]) {
-  Console.print("{@name}: {seeds.size} seeds, a budget of {budget}, and {excluded} excluded")
+fn Shape.check_left_out(self, why: Str, call: Call, limit: Duration) {
+  Console.print("{@name}: {why}")
   limits = tasks.Limits { cpu: :total(limit) }
-  slice = tasks.isolated(limits: limits, () => @slice(seeds, budget, excluded))
+  slice = tasks.isolated(limits: limits, () => @slice(call))
   if slice.records.any((id, _) => id >= 0) { panic("a record that can't get in was admitted") }
   if not slice.refused_seeds.is_empty() { panic("a seed was refused") }
 }
@@ -101,9 +117,19 @@ fn main() {
       for bridge in Bridge.all {
         shape = shape_of(core, entries, bridge)
         limit = shape.time_limit()
-        shape.check_left_out(limit, [-1], 10 * size, [0])
-        shape.check_left_out(limit, shape.tried, 10 * size, [0])
-        shape.check_left_out(limit, shape.tried, 10, [0])
+        seeds = Call { seeds: shape.tried, excluded: [0] }
+        shape.check_left_out("candidates kept out", Call { excluded: [0] }, limit)
+        shape.check_left_out("seeds kept out", seeds, limit)
+        shape.check_left_out(
+          "seeds kept out, with little room",
+          Call { ..seeds, budget: 10 },
+          limit,
+        )
+
+        // README.md names this as slow. Each search has to go one record further than the last.
+        if core is :chain | :ladder and entries is :falling { continue }
+        shape.check_left_out("over the budget", Call { budget: 1 + room }, limit)
+        shape.check_left_out("over the limit", Call { required: room }, limit)
       }
     }
   }
