@@ -50,8 +50,9 @@ one as a part, directly or not.
   don't fit, and those that are excluded.
 - A one-to-many link skips an excluded target without a try. That leaves its count of misses alone,
   and a link with only such targets left isn't given up.
-- A bundle is read no further once one of its links is found to bring an excluded record, or one
-  through which an earlier search came to an excluded record.
+- A bundle is read no further once one of its links is found to bring an excluded record, or once
+  it's known to be too large for a candidate. Earlier searches may show either of those sooner, so a
+  record that a search on its own would read may go unread. No other record is ever read.
 - Seeds that are kept out are listed once each, in the order of the seeds, and use none of the budget.
 - An optional link to a record that's kept out is left empty, and listed as dropped.
 - The exclusions may come in any order, repeat an id, or name one that doesn't exist.

@@ -15,8 +15,9 @@ type Barred<Id: Key> = Set<Id>
 // An optional or one-to-many link to follow, with those of its targets that are within the limits.
 data Lead<Id> { reason: Reason<Id>, candidates: List<Id> }
 
-// How the search for a bundle ended. One that's `too_large` may have an excluded record further on.
-type Search<Id: Key> = found(Map<Id, Reason<Id>>) | too_large | kept_out
+// How the search for a bundle ended. One that's `too_large` holds what was gathered, and may have
+// an excluded record further on.
+type Search<Id: Key> = found(Map<Id, Reason<Id>>) | too_large(Map<Id, Reason<Id>>) | kept_out
 
 type SeedOutcome = admitted | refused(Shortfall) | kept_out
 
@@ -148,7 +149,7 @@ fn admit_seed<Id: Key + Copy + Owned, E>(
     neighbors,
   ) {
     :found(found) => found
-    :too_large =>
+    :too_large(_) =>
       return measure_shortfall(seed, records, room, excluded, edit barred, edit cache, neighbors)
     :kept_out => return :kept_out
   }
@@ -196,7 +197,7 @@ fn measure_shortfall<Id: Key + Copy + Owned, E>(
     neighbors,
   ) {
     :found(found) => found
-    :too_large => panic("no bundle can outgrow the largest Int")
+    :too_large(_) => panic("no bundle can outgrow the largest Int")
     :kept_out => return :kept_out
   }
 
@@ -248,6 +249,7 @@ fn admit_neighbors<Id: Key + Copy + Owned, E>(
   }
 
   var passed_over = Set<Id>(), given_up = List<GivenUpLink<Id>>(), done: Size = 0
+  var floors = Floors<Id> {}
   while done < records.size < budget {
     invariant has_true_reasons(records, seeds, limits)
     invariant records.size == budget or every at in 0..done {
@@ -300,6 +302,7 @@ fn admit_neighbors<Id: Key + Copy + Owned, E>(
         limits,
         excluded,
         edit barred,
+        edit floors,
         edit cache,
         neighbors,
       )
@@ -327,6 +330,7 @@ fn follow<Id: Key + Copy + Owned, E>(
   limits: Limits,
   excluded: Set<Id>,
   edit barred: Barred<Id>,
+  edit floors: Floors<Id>,
   edit cache: LinkCache<Id>,
   neighbors: fn(Id) -> List<Link<Id>> fails E,
 ) -> GivenUpLink<Id>? fails E {
@@ -424,6 +428,7 @@ fn follow<Id: Key + Copy + Owned, E>(
       limits,
       excluded,
       edit barred,
+      edit floors,
       edit cache,
       neighbors,
     )
@@ -455,6 +460,7 @@ fn admit_candidate<Id: Key + Copy + Owned, E>(
   limits: Limits,
   excluded: Set<Id>,
   edit barred: Barred<Id>,
+  edit floors: Floors<Id>,
   edit cache: LinkCache<Id>,
   neighbors: fn(Id) -> List<Link<Id>> fails E,
 ) -> Bool fails E {
@@ -484,17 +490,28 @@ fn admit_candidate<Id: Key + Copy + Owned, E>(
   }
 
   room = limits.largest_bundle(budget - records.size)
-  if find_bundle(candidate, reason, records, room, excluded, edit barred, edit cache, neighbors)
-      is :found(bundle) {
-    admit(edit records, bundle, distance, cache)
-    proof bundle_is_added(old records, records, bundle, candidate, reason, distance, cache)
-    true
-  } else {
-    proof if not is_kept_out(candidate, excluded, cache) {
-      misfit_is_too_large(candidate, records, room, budget, limits, cache)
+  match find_bundle(
+    candidate,
+    reason,
+    records,
+    room,
+    excluded,
+    edit barred,
+    edit cache,
+    neighbors,
+    floors,
+  ) {
+    :found(bundle) => {
+      admit(edit records, bundle, distance, cache)
+      proof bundle_is_added(old records, records, bundle, candidate, reason, distance, cache)
+      true
     }
-
-    false
+    :too_large(gathered) => {
+      floors.learn(gathered, records, room, cache)
+      proof misfit_is_too_large(candidate, records, room, budget, limits, cache)
+      false
+    }
+    :kept_out => false
   }
 }
 
@@ -556,6 +573,7 @@ fn find_bundle<Id: Key + Copy + Owned, E>(
   edit barred: Barred<Id>,
   edit cache: LinkCache<Id>,
   neighbors: fn(Id) -> List<Link<Id>> fails E,
+  floors: read Floors<Id>? = none,
 ) -> Search<Id> fails E {
   proved require not records.has(candidate) and not excluded.has(candidate)
   proved require avoids(cache, excluded) and bars_truly(barred, excluded, cache)
@@ -578,11 +596,11 @@ fn find_bundle<Id: Key + Copy + Owned, E>(
     are_needed(found, [candidate], cache) and every id, _ in found { not records.has(id) }
   }
 
-  claim if succeeds and result is :too_large { cannot_fit(candidate, records, room, cache) }
+  claim if succeeds and result is :too_large(_) { cannot_fit(candidate, records, room, cache) }
   claim if succeeds and result is :kept_out { is_kept_out(candidate, excluded, cache) }
 
   // The map is also the search's queue, since it keeps its entries in order.
-  var bundle = Map<Id, Reason<Id>>(), done: Size = 0
+  var bundle = Map<Id, Reason<Id>>(), done: Size = 0, tally = Tally {}
   bundle[candidate] = reason
   while done < bundle.size <= room {
     invariant keeps_entries(old cache, cache) and are_needed(bundle, [candidate], cache)
@@ -600,17 +618,23 @@ fn find_bundle<Id: Key + Copy + Owned, E>(
     proof stay_needed(bundle_before, [candidate], cache_before, cache)
     if not grow_bundle(edit bundle, id, cache[id], records, room, barred) {
       proof bringing_keeps_out(candidate, id, excluded, cache)
-      barred.extend(trail(bundle, done, cache))
+
+      // A way of one link is as quick to find again as to remember.
+      if done > 0 { barred.extend(trail(bundle, done, cache)) }
       return :kept_out
     }
 
     proof stays_explained(bundle_before, bundle, done, cache_before, cache)
     proof brought_are_needed(bundle_before, bundle, id, [candidate], cache)
+    if floors is some(known) and known.rule_out(bundle, edit tally, records, room) {
+      return :too_large(bundle)
+    }
+
     done += 1
   }
 
   proof large_bundle_cannot_fit(bundle, candidate, records, room, cache)
-  if bundle.size <= room { :found(bundle) } else { :too_large }
+  if bundle.size <= room { :found(bundle) } else { :too_large(bundle) }
 }
 
 // This is the only call of the neighbor function.

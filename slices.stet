@@ -8,7 +8,7 @@ pub module
 import graph
 import ./components
 
-part choosing, loading, ordering, rules
+part choosing, floors, loading, ordering, rules
 part proofs/candidates, proofs/choosing, proofs/exclusions, proofs/loading, proofs/ordering
 part proofs/reasons, proofs/seeds
 

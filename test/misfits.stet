@@ -87,6 +87,24 @@ fn pass_over_orders() {
   if found.calls > 110_002 { panic("there were {found.calls} calls") }
 }
 
+// The orders take turns with three lists, and every fourth needs none and gets in.
+fn pass_over_some_orders() {
+  orders = numbered("O", size)
+  var database = Database()
+  database["H"] = [:one_to_many("orders", orders)]
+  for list in 1..4 {
+    database["L{list}"] = [:parts("prices", numbered("price ", size))]
+  }
+
+  for at, id in orders {
+    if at % 4 > 0 { database[id] = [:required("list", "L{at % 4}")] }
+  }
+
+  slice = run("orders with three price lists", database, ["H"], size).slice
+  admitted = List.filled_by(size / 4, at => orders[at * 4])
+  if slice.records.keys() != ["H"] + admitted { panic("the wrong records got in") }
+}
+
 fn main() {
   payments = numbered("P", size)
   drop_entries("a ledger with an excluded entry", size, payments, ["E0"])
@@ -98,5 +116,6 @@ fn main() {
   keep_out_orders()
 
   pass_over_orders()
+  pass_over_some_orders()
   drop_entries("a ledger that's too long", 3 * size, payments, [])
 }

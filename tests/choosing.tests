@@ -1,7 +1,7 @@
 // Checks which records are chosen, against the rules in NOTES.md and against a plain model.
 
 import slices { GivenUpLink, Limits, Link, Reach, Reason, Shortfall, Slice }
-import ./worlds { Id, Sketch, World, crowded_world, random_world }
+import ./worlds { Id, Sketch, World, crowded_world, random_world, shared_world }
 
 test "a small world's slice keeps the rules" (sketch: Sketch) { check(sketch.world()) }
 
@@ -28,6 +28,13 @@ test "a larger world's slice with exclusions keeps the rules" {
       check(world.with_exclusions(seed))
     }
   }
+}
+
+// Only these have enough large bundles for a search to rely on what earlier ones found.
+test "a slice whose candidates share a large bundle keeps the rules" {
+  set_time_limit(120s)
+  for seed in u64(0)..150 { _ = checked_slice(shared_world(seed)) }
+  for seed in u64(150)..200 { _ = checked_slice(shared_world(seed).with_exclusions(seed)) }
 }
 
 // This uses no model.

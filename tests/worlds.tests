@@ -69,6 +69,34 @@ pub fn crowded_world(seed: u64) -> World {
   world
 }
 
+// Many records require a shared core, which may have loops and is about as large as the budget or
+// the `required` limit allows. The seed leads to all of them and to the core, in any order.
+pub fn shared_world(seed: u64) -> World {
+  var rng = random.new(seed)
+  core = 12 + rng.below(8)
+  size = core + 90
+  var links = List.filled_by(size, id => List.filled_by(1 + rng.below(2), at => {
+    next = if id < core { (id + 1) % core } else { rng.below(3) }
+    Link<Int>.required("r{at}", if at == 0 { next } else { rng.below(id + 1) })
+  }))
+
+  if rng.below(2) == 0 { links[core - 1].clear() }
+  if rng.below(2) == 0 { links[0].push(:parts("all", List.filled_by(core, id => id))) }
+  for _ in 0..rng.below(6) { links[rng.below(size)].clear() }
+
+  var targets = List.filled_by(size, id => id)
+  rng.shuffle(edit targets)
+  if rng.below(2) == 0 { targets.sort_by(id => id < core) }
+  links.push(targets.map(id => :optional("o{id}", id)))
+
+  most = core - 2 + rng.below(5)
+  if rng.below(2) == 0 {
+    return World { links, seeds: [size], budget: most, limits: Limits {} }
+  }
+
+  World { links, seeds: [size], budget: size, limits: Limits { required: most - 2 } }
+}
+
 // The same world, with parts links on some records. About half of the parts require their owner.
 pub fn World.with_parts(self, seed: u64) -> World {
   var links = copy @links, rng = random.new(seed +% 1_000_000)
