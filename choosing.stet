@@ -226,6 +226,7 @@ fn admit_neighbors<Id: Key + Copy + Owned, E>(
   claim avoids(cache, excluded)
   claim if succeeds { bars_truly(barred, excluded, cache) }
   claim before read_links<Id>(asked) { not excluded.has(asked) }
+  claim before admit_candidate<Id>(candidate: tried) { not seeds.has(tried) }
   claim if succeeds { has_true_reasons(records, seeds, limits) }
   claim if succeeds {
     is_cached(records, cache) and keeps_entries(old cache, cache)
@@ -245,7 +246,7 @@ fn admit_neighbors<Id: Key + Copy + Owned, E>(
   }
 
   claim if succeeds {
-    gives_up_only_after_misses(result, records, budget, limits, excluded, cache)
+    gives_up_only_after_misses(result, records, seeds, budget, limits, excluded, cache)
   }
 
   var passed_over = Set<Id>(), given_up = List<GivenUpLink<Id>>(), done: Size = 0
@@ -267,7 +268,7 @@ fn admit_neighbors<Id: Key + Copy + Owned, E>(
     // The slice only grows, so a candidate that was a misfit at its one try is still one.
     invariant done <= records.size
       and are_misfits(passed_over, records, budget, limits, excluded, cache)
-    invariant gives_up_only_after_misses(given_up, records, budget, limits, excluded, cache)
+    invariant gives_up_only_after_misses(given_up, records, seeds, budget, limits, excluded, cache)
 
     leads = leads_of(records.key_at(done), records.value_at(done), limits)
     spec earlier = records
@@ -285,7 +286,9 @@ fn admit_neighbors<Id: Key + Copy + Owned, E>(
       invariant has_true_reasons(records, seeds, limits)
       invariant keeps_records(earlier, records) and passed_over.has_all(passed_over_earlier)
       invariant given_up_earlier.is_prefix_of(given_up)
-      invariant gives_up_only_after_misses(given_up, records, budget, limits, excluded, cache)
+      invariant gives_up_only_after_misses(
+        given_up, records, seeds, budget, limits, excluded, cache,
+      )
       invariant are_misfits(passed_over, records, budget, limits, excluded, cache)
       invariant records.size == budget
         or every other in leads[..at] { is_spent(other, records, passed_over, excluded, given_up) }
@@ -307,7 +310,7 @@ fn admit_neighbors<Id: Key + Copy + Owned, E>(
         neighbors,
       )
       proof stay_given_up(
-        given_up, records_before, records, budget, limits, excluded, cache_before, cache,
+        given_up, records_before, records, seeds, budget, limits, excluded, cache_before, cache,
       )
       if stopped is some(link) { given_up.push(link) }
     }
@@ -342,6 +345,7 @@ fn follow<Id: Key + Copy + Owned, E>(
   claim avoids(cache, excluded)
   claim if succeeds { bars_truly(barred, excluded, cache) }
   claim before read_links<Id>(asked) { not excluded.has(asked) }
+  claim before admit_candidate<Id>(candidate: tried) { not seeds.has(tried) }
   claim if succeeds { records.size <= budget and is_complete(records) }
   claim if succeeds {
     is_cached(records, cache) and has_true_reasons(records, seeds, limits)
@@ -362,7 +366,8 @@ fn follow<Id: Key + Copy + Owned, E>(
 
   // The link is returned just if it's left with a candidate to try, and room for one.
   claim if succeeds and result is some(link) {
-    is_lead_of(lead, link) and outlasts_patience(link, records, budget, limits, excluded, cache)
+    is_lead_of(lead, link)
+      and outlasts_patience(link, records, seeds, budget, limits, excluded, cache)
   }
 
   claim if succeeds {
@@ -412,7 +417,7 @@ fn follow<Id: Key + Copy + Owned, E>(
     if records.has(candidate) or passed_over.has(candidate) or excluded.has(candidate) { continue }
     if lead.reason is :one_to_many(from, name) and not is_under(misses, limits.patience) {
       proof misses_outlast_patience(
-        missed, candidate, lead, source, records, budget, limits, excluded, cache,
+        missed, candidate, lead, source, records, seeds, budget, limits, excluded, cache,
       )
       return GivenUpLink { from, name }
     }

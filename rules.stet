@@ -380,21 +380,23 @@ pub spec fn skips_only_misfits<Id: Key + Copy>(
 pub spec fn gives_up_only_after_misses<Id: Key + Copy>(
   given_up: [GivenUpLink<Id>],
   records: Map<Id, Record<Id>>,
+  seeds: [Id],
   budget: Int,
   limits: Limits,
   excluded: Set<Id>,
   known: Map<Id, List<Link<Id>>>,
 ) -> Bool {
   every link in given_up {
-    outlasts_patience(link, records, budget, limits, excluded, known)
+    outlasts_patience(link, records, seeds, budget, limits, excluded, known)
   }
 }
 
 // Within the limits, the link leads to as many misfits as the patience, and to one more record.
-// None of those is itself excluded.
+// None of those is a seed, or is itself excluded.
 spec fn outlasts_patience<Id: Key + Copy>(
   link: GivenUpLink<Id>,
   records: Map<Id, Record<Id>>,
+  seeds: [Id],
   budget: Int,
   limits: Limits,
   excluded: Set<Id>,
@@ -403,7 +405,7 @@ spec fn outlasts_patience<Id: Key + Copy>(
   opaque
   limits.patience is some(patience) and records.has(link.from) and any ids: List<Id> {
     ids.size == patience + 1
-      and (every id in ids { not excluded.has(id) })
+      and (every id in ids { not seeds.has(id) and not excluded.has(id) })
       and are_targets(ids, link, records[link.from], limits)
       and every at in 0..patience { is_misfit(ids[at], records, budget, limits, excluded, known) }
   }

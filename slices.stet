@@ -159,6 +159,9 @@ pub fn extract<Id: Key + Copy + Owned, E>(
   // Only `read_links` calls the neighbor function.
   claim before read_links<Id>(id) { not excluded.has(id) }
 
+  // Only a try by `admit_candidate` can be a miss, so no seed uses up a link's patience.
+  claim before admit_candidate<Id>(candidate: id) { not seeds.has(id) }
+
   claim if succeeds {
     every seed in seeds {
       if result.kept_out_seeds.has(seed) {
@@ -204,6 +207,7 @@ pub fn extract<Id: Key + Copy + Owned, E>(
         and gives_up_only_after_misses(
           result.given_up_links,
           result.records,
+          seeds,
           budget,
           limits,
           Set.of(excluded),

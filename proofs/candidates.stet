@@ -134,6 +134,7 @@ proof fn stay_given_up<Id: Key + Copy>(
   given_up: [GivenUpLink<Id>],
   before: Records<Id>,
   after: Records<Id>,
+  seeds: [Id],
   budget: Int,
   limits: Limits,
   excluded: Set<Id>,
@@ -141,8 +142,10 @@ proof fn stay_given_up<Id: Key + Copy>(
   cache_after: LinkCache<Id>,
 ) {
   require keeps_records(before, after), keeps_entries(cache_before, cache_after)
-  require gives_up_only_after_misses(given_up, before, budget, limits, excluded, cache_before)
-  claim gives_up_only_after_misses(given_up, after, budget, limits, excluded, cache_after)
+  require gives_up_only_after_misses(
+    given_up, before, seeds, budget, limits, excluded, cache_before,
+  )
+  claim gives_up_only_after_misses(given_up, after, seeds, budget, limits, excluded, cache_after)
 
   stay_misfits(before, after, budget, limits, excluded, cache_before, cache_after)
 }
@@ -154,6 +157,7 @@ proof fn misses_outlast_patience<Id: Key + Copy>(
   lead: Lead<Id>,
   source: Size,
   records: Records<Id>,
+  seeds: [Id],
   budget: Int,
   limits: Limits,
   excluded: Set<Id>,
@@ -164,11 +168,12 @@ proof fn misses_outlast_patience<Id: Key + Copy>(
   require limits.patience is some(patience) and misses.size == patience
   require has_no_repeats(misses), not misses.has(next)
   require not excluded.has(next), every id in misses { not excluded.has(id) }
+  require not seeds.has(next), every id in misses { not seeds.has(id) }
   require has_all(lead.candidates, misses), lead.candidates.has(next)
   require every id in misses { is_misfit(id, records, budget, limits, excluded, cache) }
   claim every link: GivenUpLink<Id> {
     if is_lead_of(lead, link) {
-      outlasts_patience(link, records, budget, limits, excluded, cache)
+      outlasts_patience(link, records, seeds, budget, limits, excluded, cache)
     }
   } by {
     // They're no more than the candidates, so they fit in a List.

@@ -169,8 +169,8 @@ fn check_bundles(world: World, slice: Slice<Int>) {
 }
 
 // The model starts from what the seeds brought, and gives each target in reach one try, unless it's
-// excluded or its link is given up. Returns the targets that it tried, and the records that may be
-// read for them.
+// excluded, has had its try as a seed, or its link is given up. Returns the targets that it tried,
+// and the records that may be read for them.
 fn check_candidates(world: World, slice: Slice<Int>) -> (Set<Int>, Set<Int>) {
   var admitted = Set.of(slice.records.filter((_, record) => record.distance == 0).keys())
   var tried = Set<Int>(), given_up = List<GivenUpLink<Int>>(), may_read = Set<Int>()
@@ -178,7 +178,7 @@ fn check_candidates(world: World, slice: Slice<Int>) -> (Set<Int>, Set<Int>) {
     for link in world.links[from] {
       var fits = List<Bool>()  // How each try through this link ended.
       for target in targets_in_reach(world, slice, from, link) {
-        if world.excluded.has(target) { continue }
+        if world.excluded.has(target) or world.seeds.has(target) { continue }
         if admitted.size == world.budget or admitted.has(target) or tried.has(target) { continue }
         if link is :one_to_many(name, _) and ends_in_misses(fits, world.limits.patience) {
           given_up.push(GivenUpLink { from, name })
