@@ -1,12 +1,7 @@
 # Notes
 
 ## Open questions
-The ticket on exclusions doesn't say what becomes of a record that requires an excluded one, or has
-one as a part, directly or not.
-- Should it be in the slice? It's kept out, since rules 1 and 11 must hold. As a seed, it's listed as
-  kept out whatever the budget.
-- Is it a miss for a one-to-many link? It is, since it has to be tried and read to find that out, and
-  rule 8 limits such tries. Only a target that's itself excluded is skipped for free.
+None.
 
 ## Rules that must always hold
 1. No record in my slice lacks a record that it requires.
@@ -31,6 +26,7 @@ one as a part, directly or not.
     optional link.
 13. No record that I exclude is ever in my slice, or ever read.
 14. My exclusions keep a record out only if its bundle has an excluded record.
+15. A seed of mine that's refused or kept out never uses up a link's patience.
 
 ## Other rules
 - Size is a count of records.
@@ -41,15 +37,20 @@ one as a part, directly or not.
 - A part has its owner's distance. One that's already in the slice keeps its reason and distance.
 - Seeds are tried in the order given, which is the user's order of importance. So a larger budget
   can refuse a seed that a smaller one admitted.
-- A refused seed's size is exact, whatever it costs to find.
+- A refused seed's size is exact, whatever it costs to find. So many refused seeds may be slow.
 - A seed that's given twice counts once. A seed that an earlier one brings, as a requirement or a
   part, has the reason `:seed`.
 - A record is tried as a candidate only once. One that's passed over for the `required` limit can
   still come in later, as a requirement or a part of another.
 - A fan-out counts the targets as they're listed, including those that are already in the slice or
-  don't fit, and those that are excluded.
+  don't fit, those that are excluded, and seeds that were refused or kept out.
 - A one-to-many link skips an excluded target without a try. That leaves its count of misses alone,
   and a link with only such targets left isn't given up.
+- It skips a seed that was refused or kept out in the same way, since that has had its try. The
+  other records of the seed's bundle haven't had theirs.
+- A record whose bundle has an excluded one is kept out. When a one-to-many link gives it its try,
+  it's a miss, even if the outcome was already plain.
+- Each link counts its own misses, and there's no limit for the whole search.
 - A bundle is read no further once one of its links is found to bring an excluded record, or once
   it's known to be too large for a candidate. Earlier searches may show either of those sooner, so a
   record that a search on its own would read may go unread. No other record is ever read.

@@ -212,7 +212,8 @@ fn measure_shortfall<Id: Key + Copy + Owned, E>(
 // Returns the links that were given up.
 fn admit_neighbors<Id: Key + Copy + Owned, E>(
   edit records: Records<Id>,
-  seeds: [Id],  // Only the claims use these.
+  seeds: [Id],     // Only the claims use these.
+  left_out: [Id],  // The seeds that were refused or kept out.
   budget: Size,
   limits: Limits,
   excluded: Set<Id>,
@@ -249,8 +250,8 @@ fn admit_neighbors<Id: Key + Copy + Owned, E>(
     gives_up_only_after_misses(result, records, seeds, budget, limits, excluded, cache)
   }
 
-  var passed_over = Set<Id>(), given_up = List<GivenUpLink<Id>>(), done: Size = 0
-  var floors = Floors<Id> {}
+  var passed_over = Set.of(left_out)  // They've had their try, so no link gives them another.
+  var given_up = List<GivenUpLink<Id>>(), floors = Floors<Id> {}, done: Size = 0
   while done < records.size < budget {
     invariant has_true_reasons(records, seeds, limits)
     invariant records.size == budget or every at in 0..done {

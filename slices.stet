@@ -221,9 +221,11 @@ pub fn extract<Id: Key + Copy + Owned, E>(
   (refused_seeds, kept_out_seeds) =
     admit_seeds(edit records, seeds, budget, excluded_set, edit barred, edit cache, neighbors)
   spec read_for_seeds = cache
+  left_out = refused_seeds.keys() + kept_out_seeds
   given_up_links = admit_neighbors(
     edit records,
     seeds,
+    left_out,
     budget,
     limits,
     excluded_set,
