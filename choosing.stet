@@ -65,6 +65,7 @@ fn admit_seeds<Id: Key + Copy + Owned, E>(
     // The records are just what the admitted seeds need, so the room that's left is the true room.
     invariant are_settled(eligible(seeds[..at], kept_out.keys()), records, refused, budget, cache)
     invariant every id in seeds[..at] { records.has(id) or refused.has(id) or kept_out.has(id) }
+    invariant bars_truly(barred, excluded, cache)
     invariant every id in kept_out { is_kept_out(id, excluded, cache) and not refused.has(id) }
 
     spec kept_out_before = kept_out.keys()
@@ -223,9 +224,10 @@ fn admit_neighbors<Id: Key + Copy + Owned, E>(
 ) -> List<GivenUpLink<Id>> fails E {
   proved require records.size <= budget and is_complete(records) and is_cached(records, cache)
   proved require has_true_reasons(records, seeds, limits)
+  proved require every seed in seeds { records.has(seed) or left_out.has(seed) }
+  proved require every id in left_out { is_misfit(id, records, budget, limits, excluded, cache) }
   proved require avoids(cache, excluded) and bars_truly(barred, excluded, cache)
   claim avoids(cache, excluded)
-  claim if succeeds { bars_truly(barred, excluded, cache) }
   claim before read_links<Id>(asked) { not excluded.has(asked) }
   claim before admit_candidate<Id>(candidate: tried) { not seeds.has(tried) }
   claim if succeeds { has_true_reasons(records, seeds, limits) }
@@ -253,6 +255,8 @@ fn admit_neighbors<Id: Key + Copy + Owned, E>(
   var passed_over = Set.of(left_out)  // They've had their try, so no link gives them another.
   var given_up = List<GivenUpLink<Id>>(), floors = Floors<Id> {}, done: Size = 0
   while done < records.size < budget {
+    invariant bars_truly(barred, excluded, cache) and floors_hold(floors, records, cache)
+    invariant are_tried(seeds, records, passed_over, excluded)
     invariant has_true_reasons(records, seeds, limits)
     invariant records.size == budget or every at in 0..done {
       is_followed(
@@ -284,6 +288,8 @@ fn admit_neighbors<Id: Key + Copy + Owned, E>(
         is_faithful(records, cache, neighbors)
       }
 
+      invariant bars_truly(barred, excluded, cache) and floors_hold(floors, records, cache)
+      invariant are_tried(seeds, records, passed_over, excluded)
       invariant has_true_reasons(records, seeds, limits)
       invariant keeps_records(earlier, records) and passed_over.has_all(passed_over_earlier)
       invariant given_up_earlier.is_prefix_of(given_up)
@@ -342,9 +348,14 @@ fn follow<Id: Key + Copy + Owned, E>(
   proved require is_cached(records, cache) and has_true_reasons(records, seeds, limits)
   proved require is_true_lead(lead, records.key_at(source), records.value_at(source), limits)
   proved require are_misfits(passed_over, records, budget, limits, excluded, cache)
+  proved require are_tried(seeds, records, passed_over, excluded)
   proved require avoids(cache, excluded) and bars_truly(barred, excluded, cache)
+  proved require floors_hold(floors, records, cache)
   claim avoids(cache, excluded)
-  claim if succeeds { bars_truly(barred, excluded, cache) }
+  claim if succeeds {
+    bars_truly(barred, excluded, cache) and floors_hold(floors, records, cache)
+  }
+
   claim before read_links<Id>(asked) { not excluded.has(asked) }
   claim before admit_candidate<Id>(candidate: tried) { not seeds.has(tried) }
   claim if succeeds { records.size <= budget and is_complete(records) }
@@ -400,6 +411,7 @@ fn follow<Id: Key + Copy + Owned, E>(
       is_faithful(records, cache, neighbors)
     }
 
+    invariant bars_truly(barred, excluded, cache) and floors_hold(floors, records, cache)
     invariant has_true_reasons(records, seeds, limits)
     invariant keeps_records(old records, records) and passed_over.has_all(old passed_over)
     invariant are_misfits(passed_over, records, budget, limits, excluded, cache)
@@ -407,7 +419,7 @@ fn follow<Id: Key + Copy + Owned, E>(
     invariant misses == misses_in_a_row(admit_candidate.calls.map(call => call.result))
     invariant missed.size == misses and has_no_repeats(missed)
     invariant every id in missed {
-      lead.candidates.has(id) and passed_over.has(id) and not excluded.has(id)
+      lead.candidates.has(id) and passed_over.has(id) and not excluded.has(id) and not seeds.has(id)
     }
 
     invariant if lead.reason is :one_to_many(_, _) and limits.patience is some(patience) {
@@ -473,8 +485,12 @@ fn admit_candidate<Id: Key + Copy + Owned, E>(
   proved require records.size <= budget and is_complete(records) and is_cached(records, cache)
   proved require not records.has(candidate) and not excluded.has(candidate)
   proved require avoids(cache, excluded) and bars_truly(barred, excluded, cache)
+  proved require floors_hold(floors, records, cache)
   claim avoids(cache, excluded)
-  claim if succeeds { bars_truly(barred, excluded, cache) }
+  claim if succeeds {
+    bars_truly(barred, excluded, cache) and floors_hold(floors, records, cache)
+  }
+
   claim before read_links<Id>(asked) { not excluded.has(asked) }
   claim if succeeds {
     records.size <= budget and is_complete(records) and is_cached(records, cache)
@@ -496,7 +512,7 @@ fn admit_candidate<Id: Key + Copy + Owned, E>(
   }
 
   room = limits.largest_bundle(budget - records.size)
-  match find_bundle(
+  search = find_bundle(
     candidate,
     reason,
     records,
@@ -506,10 +522,13 @@ fn admit_candidate<Id: Key + Copy + Owned, E>(
     edit cache,
     neighbors,
     floors,
-  ) {
+  )
+  proof floors_stay(floors, records, records, old cache, cache)
+  match search {
     :found(bundle) => {
       admit(edit records, bundle, distance, cache)
       proof bundle_is_added(old records, records, bundle, candidate, reason, distance, cache)
+      proof floors_stay(floors, old records, records, cache, cache)
       true
     }
     :too_large(gathered) => {
@@ -583,6 +602,7 @@ fn find_bundle<Id: Key + Copy + Owned, E>(
 ) -> Search<Id> fails E {
   proved require not records.has(candidate) and not excluded.has(candidate)
   proved require avoids(cache, excluded) and bars_truly(barred, excluded, cache)
+  proved require if floors is some(known) { floors_hold(known, records, cache) }
   claim avoids(cache, excluded)
   claim if succeeds { bars_truly(barred, excluded, cache) }
   claim before read_links<Id>(asked) { not excluded.has(asked) }
@@ -593,12 +613,12 @@ fn find_bundle<Id: Key + Copy + Owned, E>(
   claim if succeeds and is_true_cache(old cache, neighbors) { is_true_cache(cache, neighbors) }
   claim keeps_entries(old cache, cache)
 
-  claim if succeeds and result is :found(found) {
+  claim if succeeds and result is :found(found) | :too_large(found) {
     is_explained(found, candidate, old reason, cache)
   }
 
   // It takes nothing needless, and only gives up on a candidate that can't fit or is kept out.
-  claim if succeeds and result is :found(found) {
+  claim if succeeds and result is :found(found) | :too_large(found) {
     are_needed(found, [candidate], cache) and every id, _ in found { not records.has(id) }
   }
 
@@ -611,6 +631,8 @@ fn find_bundle<Id: Key + Copy + Owned, E>(
   while done < bundle.size <= room {
     invariant keeps_entries(old cache, cache) and are_needed(bundle, [candidate], cache)
     invariant avoids(bundle, excluded) and avoids(cache, excluded)
+    invariant bars_truly(barred, excluded, cache)
+    invariant if floors is some(known) { is_true_tally(tally, bundle, known) }
     invariant bundle.size > room
       or every i in 0..done { is_covered(bundle.key_at(i), bundle, records, cache) }
 
@@ -622,17 +644,22 @@ fn find_bundle<Id: Key + Copy + Owned, E>(
     spec bundle_before = bundle
     read_links(id, edit cache, neighbors)
     proof stay_needed(bundle_before, [candidate], cache_before, cache)
-    if not grow_bundle(edit bundle, id, cache[id], records, room, barred) {
-      proof bringing_keeps_out(candidate, id, excluded, cache)
+    proof stay_barred(barred, excluded, cache_before, cache)
+    is_clear = grow_bundle(edit bundle, id, cache[id], records, room, barred)
+    proof stays_explained(bundle_before, bundle, done, cache_before, cache)
+    if not is_clear {
+      proof bringing_keeps_out(id, barred, excluded, cache)
 
       // A way of one link is as quick to find again as to remember.
       if done > 0 { barred.extend(trail(bundle, done, cache)) }
       return :kept_out
     }
 
-    proof stays_explained(bundle_before, bundle, done, cache_before, cache)
     proof brought_are_needed(bundle_before, bundle, id, [candidate], cache)
+    proof if floors is some(known) { tally_stays(tally, bundle_before, bundle, known) }
     if floors is some(known) and known.rule_out(bundle, edit tally, records, room) {
+      proof floors_stay(known, records, records, old cache, cache)
+      proof outgrown_cannot_fit(bundle, candidate, known, records, room, cache)
       return :too_large(bundle)
     }
 
@@ -703,10 +730,15 @@ fn trail<Id: Key + Copy + Owned>(
 ) -> List<Id> {
   proved require at < bundle.size
   proved require is_explained(bundle, bundle.key_at(0), bundle.value_at(0), cache)
-  claim every id in result { is_needed(bundle.key_at(at), [id], cache) }
+  claim every id in result { bundle.has(id) and is_needed(bundle.key_at(at), [id], cache) }
 
   var ids: List<Id> = [bundle.key_at(at)], here = at
   while here > 0 and bundle.value_at(here) is :required(from, _) | :part(from, _) {
+    invariant here < bundle.size and is_needed(bundle.key_at(at), [bundle.key_at(here)], cache)
+    invariant every id in ids { bundle.has(id) and is_needed(bundle.key_at(at), [id], cache) }
+
+    proof reason_names_earlier(bundle, here, from, cache)
+    proof needs_follow_on(from, bundle.key_at(here), cache)
     ids.push(from)
     here = bundle.position(from) else panic("a record is brought by another of its bundle")
   }

@@ -34,8 +34,14 @@ fn Floors.rule_out<Id: Key + Copy + Owned>(
   records: Records<Id>,
   room: Int,
 ) -> Bool {
+  proved require is_true_tally(tally, bundle, self)
+  claim is_true_tally(tally, bundle, self)
+  claim if result { outgrows(bundle, self, records, room) }
+
   if @by_record.is_empty() { return false }
   while tally.looked_up < bundle.size {
+    invariant is_true_tally(tally, bundle, self)
+
     floor = @by_record.get(bundle.key_at(tally.looked_up)) else 0
     tally.highest_floor = max(tally.highest_floor, floor)
     tally.looked_up += 1
@@ -43,6 +49,8 @@ fn Floors.rule_out<Id: Key + Copy + Owned>(
 
   if tally.highest_floor <= records.size { return false }
   while tally.checked < bundle.size {
+    invariant is_true_tally(tally, bundle, self) and tally.highest_floor > 0
+
     if not @counted.has(bundle.key_at(tally.checked)) { tally.uncounted += 1 }
     tally.checked += 1
   }
@@ -58,9 +66,15 @@ fn Floors.learn<Id: Key + Copy + Owned>(
   room: Size,
   cache: LinkCache<Id>,
 ) {
+  proved require floors_hold(self, records, cache)
+  proved require bundle.size > 0
+    and is_explained(bundle, bundle.key_at(0), bundle.value_at(0), cache)
+  proved require every id, _ in bundle { not records.has(id) }
+  claim floors_hold(self, records, cache)
+
   if room <= small_room { return }
   if bundle.size <= room {
-    @share_highest(bundle, cache)
+    @share_highest(bundle, records, cache)
     return
   }
 
@@ -73,6 +87,7 @@ fn Floors.learn<Id: Key + Copy + Owned>(
     known = known_bundle(shared, records, room, cache)
     @by_record[shared] = records.size + known.size
     for id, _ in known { @counted.add(id) }
+    proof floor_is_found(shared, known, old self, self, records, cache)
   }
 
   @suspects.extend(ids)
@@ -82,11 +97,21 @@ fn Floors.learn<Id: Key + Copy + Owned>(
 fn Floors.share_highest<Id: Key + Copy + Owned>(
   edit self,
   bundle: Map<Id, Reason<Id>>,
+  records: Records<Id>,  // Only the claims use this.
   cache: LinkCache<Id>,
 ) {
-  floors = bundle.map((id, _) => @by_record.get(id) else 0)
-  if floors.find_max_by(floor => floor) is some(at) {
-    for id in trail(bundle, at, cache) { @by_record[id] = floors[at] }
+  proved require floors_hold(self, records, cache)
+  proved require bundle.size > 0
+    and is_explained(bundle, bundle.key_at(0), bundle.value_at(0), cache)
+  claim floors_hold(self, records, cache)
+
+  at = bundle.keys().find_max_by(id => @by_record.get(id) else 0) else return
+  floor = @by_record.get(bundle.key_at(at)) else return
+  proof floor_is_shared(bundle.key_at(at), floor, @counted, records, cache)
+  for id in trail(bundle, at, cache) {
+    invariant floors_hold(self, records, cache) and identical(@counted, old @counted)
+
+    @by_record[id] = floor
   }
 }
 
@@ -98,12 +123,19 @@ fn known_bundle<Id: Key + Copy + Owned>(
   room: Size,
   cache: LinkCache<Id>,
 ) -> Map<Id, Reason<Id>> {
+  proved require not records.has(start)
+  claim are_needed(result, [start], cache) and every id, _ in result { not records.has(id) }
+
   var bundle = Map<Id, Reason<Id>>(), done: Size = 0
   bundle[start] = :seed
   while done < bundle.size <= room {
+    invariant are_needed(bundle, [start], cache)
+
+    spec before = bundle
     id = copy bundle.key_at(done)
     if cache.get(id) is some(links) {
       _ = grow_bundle(edit bundle, id, links, records, room, Set())
+      proof brought_are_needed(before, bundle, id, [start], cache)
     }
 
     done += 1

@@ -9,8 +9,8 @@ import graph
 import ./components
 
 part choosing, floors, loading, ordering, rules
-part proofs/candidates, proofs/choosing, proofs/exclusions, proofs/loading, proofs/ordering
-part proofs/reasons, proofs/seeds
+part proofs/candidates, proofs/choosing, proofs/exclusions, proofs/floors, proofs/loading
+part proofs/ordering, proofs/reasons, proofs/seeds
 
 // A link from one record to others. Its name, such as a column's, is only handed back to you.
 pub type Link<Id> =
@@ -218,10 +218,19 @@ pub fn extract<Id: Key + Copy + Owned, E>(
 
   excluded_set = Set.of(excluded)
   var records = Map<Id, Record<Id>>(), cache = Map<Id, List<Link<Id>>>(), barred = copy excluded_set
+  proof excluded_are_barred(excluded_set, cache)
   (refused_seeds, kept_out_seeds) =
     admit_seeds(edit records, seeds, budget, excluded_set, edit barred, edit cache, neighbors)
   spec read_for_seeds = cache
   left_out = refused_seeds.keys() + kept_out_seeds
+  proof refused_are_too_large(
+    refused_seeds,
+    eligible(seeds, kept_out_seeds),
+    records,
+    budget,
+    limits,
+    cache,
+  )
   given_up_links = admit_neighbors(
     edit records,
     seeds,

@@ -109,6 +109,21 @@ proof fn misfit_is_too_large<Id: Key + Copy>(
   }
 }
 
+proof fn refused_are_too_large<Id: Key + Copy>(
+  refused: Map<Id, Shortfall>,
+  seeds: [Id],
+  records: Records<Id>,
+  budget: Int,
+  limits: Limits,
+  cache: LinkCache<Id>,
+) {
+  require refuses_only_misfits(refused, seeds, budget, cache)
+  require every seed in seeds { records.has(seed) or refused.has(seed) }
+  claim every seed, _ in refused { is_too_large(seed, records, budget, limits, cache) } by {
+    prove need_more_than(budget, records.keys() + [seed], cache)
+  }
+}
+
 proof fn stay_misfits<Id: Key + Copy>(
   before: Records<Id>,
   after: Records<Id>,

@@ -91,6 +91,19 @@ proof fn stay_needed<Id: Key, V>(
   claim are_needed(found, starts, after)
 }
 
+// The bundle of `start` has all of the bundle of any record that's in it.
+proof fn needs_follow_on<Id: Key>(start: Id, id: Id, cache: LinkCache<Id>) {
+  require is_needed(id, [start], cache)
+  claim every other: Id {
+    if is_needed(other, [id], cache) { is_needed(other, [start], cache) }
+  }
+}
+
+proof fn brought_is_needed<Id: Key>(from: Id, id: Id, cache: LinkCache<Id>) {
+  require cache.has(from), is_brought(id, cache[from])
+  claim is_needed(id, [from], cache)
+}
+
 proof fn brought_are_needed<Id: Key>(
   before: Map<Id, Reason<Id>>,
   after: Map<Id, Reason<Id>>,

@@ -18,17 +18,44 @@ spec fn brings_any<Id: Key>(links: [Link<Id>], ids: Set<Id>) -> Bool {
 }
 
 proof fn bringing_keeps_out<Id: Key + Copy>(
-  candidate: Id,
   id: Id,
+  barred: Barred<Id>,
   excluded: Set<Id>,
   cache: LinkCache<Id>,
 ) {
-  require is_needed(id, [candidate], cache), cache.has(id), brings_any(cache[id], excluded)
-  claim is_kept_out(candidate, excluded, cache)
-
-  prove every other: Id {
-    if is_brought(other, cache[id]) { is_needed(other, [candidate], cache) }
+  require bars_truly(barred, excluded, cache), cache.has(id), brings_any(cache[id], barred)
+  claim every start: Id {
+    if is_needed(id, [start], cache) { is_kept_out(start, excluded, cache) }
+  } by {
+    prove every other in barred {
+      if is_brought(other, cache[id]) { is_kept_out(start, excluded, cache) }
+    } by {
+      brought_is_needed(id, other, cache)
+      needs_follow_on(start, id, cache)
+      needs_follow_on(start, other, cache)
+      prove is_kept_out(other, excluded, cache)
+    }
   }
+}
+
+proof fn excluded_are_barred<Id: Key + Copy>(excluded: Set<Id>, cache: LinkCache<Id>) {
+  claim bars_truly(excluded, excluded, cache)
+
+  prove every id in excluded { is_kept_out(id, excluded, cache) } by {
+    excluded_is_kept_out(id, excluded, cache)
+  }
+}
+
+proof fn stay_barred<Id: Key + Copy>(
+  barred: Barred<Id>,
+  excluded: Set<Id>,
+  before: LinkCache<Id>,
+  after: LinkCache<Id>,
+) {
+  require bars_truly(barred, excluded, before), keeps_entries(before, after)
+  claim bars_truly(barred, excluded, after) and barred.has_all(excluded)
+
+  stay_kept_out(excluded, before, after)
 }
 
 proof fn excluded_is_kept_out<Id: Key + Copy>(id: Id, excluded: Set<Id>, cache: LinkCache<Id>) {

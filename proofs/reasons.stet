@@ -115,6 +115,19 @@ spec fn are_seeded<Id: Key + Copy>(records: Records<Id>, seeds: [Id]) -> Bool {
   }
 }
 
+proof fn reason_names_earlier<Id: Key + Copy>(
+  bundle: Map<Id, Reason<Id>>,
+  at: Size,
+  from: Id,
+  cache: LinkCache<Id>,
+) {
+  require 0 < at < bundle.size, is_explained(bundle, bundle.key_at(0), bundle.value_at(0), cache)
+  require bundle.value_at(at) is :required(source, _) | :part(source, _) and source == from
+  claim bundle.has(from) and is_needed(bundle.key_at(at), [from], cache)
+
+  brought_is_needed(from, bundle.key_at(at), cache)
+}
+
 proof fn stays_explained<Id: Key + Copy>(
   before: Map<Id, Reason<Id>>,
   after: Map<Id, Reason<Id>>,
