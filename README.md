@@ -57,6 +57,7 @@ A record's *distance* is the number of optional and one-to-many links that led t
 
 `patience` is 100 unless you set another number, as in `Limits { patience: 20 }`, or turn it off with `Limits { patience: none }`. With 0, no target of a one-to-many link is tried. It doesn't apply to seeds, or to the other kinds of link.
 - Each one-to-many link of each record counts its own misses. A target that's tried and passed over, for the budget, for `required` or for an excluded record in its bundle, adds one. One that's tried and admitted sets the count back to 0. One that's already in the slice, has had its try or is itself excluded leaves it alone.
+- A seed that's refused or kept out has had its try, so it's never a miss, though it takes its place in a fan-out. The other records of its bundle haven't had theirs.
 - If a target is about to be tried and the count has reached the patience, the link is *given up*, and the search goes on with the next link. The remaining targets aren't read or tried through it, but another link may still bring them in.
 - A link isn't given up if it has nothing left to try within its depth and fan-out, or if the slice is full.
 
@@ -142,7 +143,7 @@ A record is *kept out* if it's excluded, or if any record of its bundle is. So e
 - A seed that's kept out is in `kept_out_seeds`. It's never refused, since no budget would help.
 - The search doesn't go on through a record that's kept out, though other links may still bring in what lies beyond. An optional link to it is left empty, and listed as dropped. It still takes its place in a fan-out of either kind.
 - A one-to-many link skips an excluded target without a try, which leaves its count of misses alone. A link with only excluded targets left isn't given up.
-- A target that's kept out by another record of its bundle has to be tried to find that out, so it's a miss.
+- A target that's kept out by another record of its bundle is a miss when the link gives it its try, even if an earlier search had made the outcome plain. If it's a seed, it has had its try.
 - An excluded id can still be named in other records' `links`, and in the links to leave empty.
 
 ## What you get
@@ -159,9 +160,22 @@ A record is *kept out* if it's excluded, or if any record of its bundle is. So e
 Your function is called at most once for each record. A slice of 200,000 records takes about half a second, apart from those calls. What doesn't fit costs more:
 - While any room is left, candidates are read in case they fit. A one-to-many link passes over at most `patience` of them, and as many again after each one that it admits. So if a million children each need two records, a budget of 10 makes 109 calls, and with patience off it makes 1,000,005. Either way, your function lists all the children's ids, and the slice keeps that list.
 - Patience isn't a limit on all the calls together. Every one-to-many link can use the whole of it, and every optional link is tried unless you set `optional.depth` or `optional.fan_out`.
-- A candidate's bundle is read until it outgrows the room that's left, so one with a million parts is passed over without reading any of them. Many such candidates take time in proportion to their number times the budget, unless you set `required`. Then each costs at most one pass over its own links and lists of parts, and over those of `required` other records.
-- A refused seed's bundle is read to its end, to find its size. To stop that, have your function fail. Each refused seed is measured separately, so the time is their number times their size: about 12 s if all 20,000 records of a chain are seeds, and about 2 s if all 5,000 lines of one order are.
-- A bundle is read no further once an excluded record turns up in it. Each seed that's kept out is searched separately up to that point, so it's just as slow if all 20,000 records of a chain are seeds and the last is excluded.
+- A candidate's bundle is read until it outgrows the room that's left, so one with a million parts is passed over without reading any of them.
+- A refused seed's bundle is read to its end, to find its size. To stop that, have your function fail.
+- A bundle is read no further once an excluded record turns up in it.
+
+Searches remember what led them to an excluded record, and the size of a large record that they keep meeting. So 100,000 seeds or candidates that one excluded record keeps out take about a second, and so do 100,000 candidates that share a record that's too large. That can spare calls of your function, and never adds one.
+
+### Shapes that stay slow
+Each of these can take time in proportion to the number of seeds or candidates times the size of a bundle:
+- **Many refused seeds.** Each is measured separately: about 12 s if all 20,000 records of a chain are seeds, and about 2 s if all 5,000 lines of one order are.
+- **A chain that's too long for the room, entered from its newest end first,** as when payments are listed newest first and each leads to its ledger entry. Each search has to go one record further than the last. 4,000 such payments with room for 4,000 entries take about a second. Listing them oldest first, or shuffled, is quick.
+- **Bundles that are too large, with no one shared record to blame,** as when each needs two lists that only fit apart, or they overlap in a different way each time.
+- **A large shared record that a search goes through before it finds the fault,** as when each order requires a price list that fits, and then a line of its own that requires an excluded record.
+- **A large `required` limit,** if other records keep getting in between the candidates that are over it.
+- **A shared record with very many links that bring nothing new,** such as parts that are already in the slice. Each search that comes to it may go over them again.
+
+A small `required` cuts the others short for candidates, but not for seeds or for that last shape. Each candidate then costs at most one pass over its own links and lists of parts, and over those of `required` other records.
 
 ## What's proved
 These hold for every slice that's returned, whatever the seeds, budget, limits, exclusions and links. They're the claims of `extract` in slices.stet and of `follow` in choosing.stet, whose terms are in rules.stet.
@@ -184,6 +198,7 @@ The loading order:
 Patience, each time that a one-to-many link is followed:
 - No more than `patience` of its targets are tried and passed over in a row.
 - The link is given up only after exactly that many misses in a row, and only if the slice still has room and the link still has a target to try. An excluded target isn't one to try.
+- No seed is tried through a link, so none is ever a miss.
 - Otherwise it's followed until the slice is full, or it has nothing left to try.
 
 ### Proved only if your function has no effects
@@ -197,7 +212,7 @@ The rules above go by the `links` that the slice holds for each record. The next
   - Its bundle has more than `required` other records, counting those already in the slice.
   - Its bundle has an excluded record.
   - Every link that leads to it within the depth and fan-out is listed as given up.
-- A link is listed as given up only if a patience is set, and it's a one-to-many link of a record in the slice. Within its depth and fan-out, it has more than `patience` different targets that you didn't exclude, and one of the first three reasons is true of at least `patience` of them.
+- A link is listed as given up only if a patience is set, and it's a one-to-many link of a record in the slice. Within its depth and fan-out, it has more than `patience` different targets that are neither seeds nor excluded, and one of the first three reasons is true of at least `patience` of them.
 
 ### Where the proofs stop
 - They're made for three kinds of id: Ints with any fixed database, Texts with any live one (both in proved.stet), and the demo's. Other types of id run the same code.
@@ -213,12 +228,12 @@ On examples, and on generated databases against plain models and a pretend datab
 - `given_up_links` has each link that was given up once, in order, and no other.
 - `kept_out_seeds` has only seeds, once each and in their order.
 - Every seed in the slice has the reason `:seed`.
-- Your function is never called for an excluded record. It's called at most once for each other record, and only for the seeds, the targets that are tried and their bundles.
+- Your function is never called for an excluded record. It's called at most once for each other record, and only for the seeds, the targets that are tried and their bundles. It's never called for one that a search with no memory of the others wouldn't read.
 - A link is postponed only if it's on a loop of required and optional links, so never on one that needs a parts link to close it. Fill-ins come after all the loads.
 
 On examples alone:
 - Your function's failure reaches you.
 - Patience is 100 by default.
 - A candidate is read no further than `required` and the room that's left allow, and no bundle is read further once an excluded record turns up.
-- The shapes in test/large.stet don't take quadratic time. Those under "What it costs" can, even with `required` set if many candidates lead to one record with very many links or parts.
+- The shapes in test/large.stet, test/misfits.stet and test/proportion.stet don't take quadratic time. Those under "Shapes that stay slow" can, and that list may not be complete.
 - The examples above run in another project, which doesn't have to repeat these proofs (test/importer.sh).

@@ -588,7 +588,8 @@ fn is_under(count: Size, limit: Size?) -> Bool {
 
 // Returns a candidate and all that its required and parts links lead to, directly or not, apart
 // from what's in `records`. It gives up as soon as it knows of more than `room` of them, or of one
-// that's barred, so as to read no more than it must.
+// that's barred, so as to read no more than it must. The floors may show it the first of those
+// sooner. Nothing may change the order that it reads in, or it could read records that it needn't.
 fn find_bundle<Id: Key + Copy + Owned, E>(
   candidate: Id,
   take reason: Reason<Id>,
@@ -650,7 +651,7 @@ fn find_bundle<Id: Key + Copy + Owned, E>(
     if not is_clear {
       proof bringing_keeps_out(id, barred, excluded, cache)
 
-      // A way of one link is as quick to find again as to remember.
+      // If the candidate itself has that link, it's as quick to find again as to remember.
       if done > 0 { barred.extend(trail(bundle, done, cache)) }
       return :kept_out
     }
