@@ -528,6 +528,8 @@ fn admit_candidate<Id: Key + Copy + Owned, E>(
     :found(bundle) => {
       admit(edit records, bundle, distance, cache)
       proof bundle_is_added(old records, records, bundle, candidate, reason, distance, cache)
+
+      // A floor counts the slice's own records too, so admitting more leaves it true.
       proof floors_stay(floors, old records, records, cache, cache)
       true
     }
@@ -736,7 +738,6 @@ fn trail<Id: Key + Copy + Owned>(
   var ids: List<Id> = [bundle.key_at(at)], here = at
   while here > 0 and bundle.value_at(here) is :required(from, _) | :part(from, _) {
     invariant here < bundle.size and is_needed(bundle.key_at(at), [bundle.key_at(here)], cache)
-    invariant every id in ids { bundle.has(id) and is_needed(bundle.key_at(at), [id], cache) }
 
     proof reason_names_earlier(bundle, here, from, cache)
     proof needs_follow_on(from, bundle.key_at(here), cache)

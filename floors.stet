@@ -108,11 +108,7 @@ fn Floors.share_highest<Id: Key + Copy + Owned>(
   at = bundle.keys().find_max_by(id => @by_record.get(id) else 0) else return
   floor = @by_record.get(bundle.key_at(at)) else return
   proof floor_is_shared(bundle.key_at(at), floor, @counted, records, cache)
-  for id in trail(bundle, at, cache) {
-    invariant floors_hold(self, records, cache) and identical(@counted, old @counted)
-
-    @by_record[id] = floor
-  }
+  for id in trail(bundle, at, cache) { @by_record[id] = floor }
 }
 
 // As much of a record's bundle as the links that have been read show, apart from what's in
@@ -129,8 +125,6 @@ fn known_bundle<Id: Key + Copy + Owned>(
   var bundle = Map<Id, Reason<Id>>(), done: Size = 0
   bundle[start] = :seed
   while done < bundle.size <= room {
-    invariant are_needed(bundle, [start], cache)
-
     spec before = bundle
     id = copy bundle.key_at(done)
     if cache.get(id) is some(links) {

@@ -40,10 +40,6 @@ proof fn bringing_keeps_out<Id: Key + Copy>(
 
 proof fn excluded_are_barred<Id: Key + Copy>(excluded: Set<Id>, cache: LinkCache<Id>) {
   claim bars_truly(excluded, excluded, cache)
-
-  prove every id in excluded { is_kept_out(id, excluded, cache) } by {
-    excluded_is_kept_out(id, excluded, cache)
-  }
 }
 
 proof fn stay_barred<Id: Key + Copy>(

@@ -100,7 +100,6 @@ proof fn floors_stay<Id: Key + Copy>(
   prove every id, floor in floors.by_record {
     has_floor(id, floor, floors.counted, after, cache_after)
   } by {
-    prove has_floor(id, floor, floors.counted, before, cache_before)
     prove every other: Id {
       if is_needed(other, [id], cache_before) { is_needed(other, [id], cache_after) }
     }
@@ -146,12 +145,6 @@ proof fn floor_is_found<Id: Key + Copy>(
 
   basis = Basis { ids: records.keys() + known.keys() }
   prove is_basis(basis.ids, id, after.counted, records, cache)
-  prove has_floor(id, records.size + known.size, after.counted, records, cache)
-  prove every other, floor in before.by_record {
-    has_floor(other, floor, after.counted, records, cache)
-  } by {
-    prove has_floor(other, floor, before.counted, records, cache)
-  }
 }
 
 proof fn outgrown_cannot_fit<Id: Key + Copy>(

@@ -124,8 +124,6 @@ proof fn reason_names_earlier<Id: Key + Copy>(
   require 0 < at < bundle.size, is_explained(bundle, bundle.key_at(0), bundle.value_at(0), cache)
   require bundle.value_at(at) is :required(source, _) | :part(source, _) and source == from
   claim bundle.has(from) and is_needed(bundle.key_at(at), [from], cache)
-
-  brought_is_needed(from, bundle.key_at(at), cache)
 }
 
 proof fn stays_explained<Id: Key + Copy>(
