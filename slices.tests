@@ -1,15 +1,6 @@
-// A database, as the links of each record that has any.
-type Rows = [(Text, List<Link<Text>>)]
+import ./tests/examples { Rows, ids, links_in, run, slice_of, steps }
 
-fn links_in(rows: Rows, id: Str) -> List<Link<Text>> {
-  rows.filter(row => row.0 == id).flat_map(row => row.1)
-}
-
-fn slice_of(rows: Rows, seeds: [Text], budget: Size, limits: Limits = Limits {}) -> Slice<Text> {
-  extract(seeds, budget, id => links_in(rows, id), limits)
-}
-
-const shop: List<(Text, List<Link<Text>>)> = [
+const shop: Rows = [
   ("order 1", [:required("customer", "ann"), :required("product", "tea")]),
   ("order 2", [:required("customer", "ann")]),
   ("ann", [:required("country", "peru")]),
@@ -61,23 +52,12 @@ test "a repeated seed is reported as it stood at its first try" {
 expect slice_of(shop, [], 9).records.is_empty()
 expect slice_of(shop, ["tea"], 0).records.is_empty()
 
-// The ids that the neighbor function is asked about, in order.
-fn asked_about(rows: Rows, seeds: [Text], budget: Size) -> List<Text> {
-  var asked = List<Text>()
-  _ = extract(seeds, budget, id => {
-    asked.push(id)
-    links_in(rows, id)
-  })
-
-  asked
-}
-
 test "the neighbor function is asked about a record only once" {
-  asked = asked_about(shop, ["order 1", "order 2", "order 1"], 3)
+  asked = run(shop, ["order 1", "order 2", "order 1"], 3).asked
   expect asked.has("ann") and Set.of(asked).size == asked.size
 }
 
-const depot: List<(Text, List<Link<Text>>)> = [
+const depot: Rows = [
   ("depot", [:one_to_many("stock", ["van", "bus", "engine"])]),
   ("van", [:required("engine", "engine")]),
   ("bus", [:required("engine", "engine")]),
@@ -85,11 +65,11 @@ const depot: List<(Text, List<Link<Text>>)> = [
 ]
 
 test "what was read for a candidate that didn't fit isn't read again for the next" {
-  expect asked_about(depot, ["depot"], 3) == ["depot", "van", "engine", "bus", "fuel"]
+  expect run(depot, ["depot"], 3).asked == ["depot", "van", "engine", "bus", "fuel"]
 }
 
 test "what was read for a refused seed isn't read again for a candidate" {
-  expect asked_about(depot, ["depot", "van"], 3) == ["depot", "van", "engine", "fuel", "bus"]
+  expect run(depot, ["depot", "van"], 3).asked == ["depot", "van", "engine", "fuel", "bus"]
 }
 
 data NoSuchRecord { id: Text }
@@ -108,7 +88,7 @@ test "a failure reaches the caller even from a candidate or a seed that wouldn't
   }) fails NoSuchRecord { .. }
 }
 
-const school: List<(Text, List<Link<Text>>)> = [
+const school: Rows = [
   ("class", [:optional("tutor", "tom"), :one_to_many("pupils", ["pam", "pat", "pia"])]),
   ("tom", [:required("office", "attic"), :required("contract", "c1")]),
   ("attic", [:optional("cleaner", "cal"), :optional("guard", "gus")]),
@@ -116,7 +96,7 @@ const school: List<(Text, List<Link<Text>>)> = [
 ]
 
 fn ids_around_class(budget: Size, limits: Limits = Limits {}) -> Text {
-  slice_of(school, ["class"], budget, limits).records.keys().join(" ")
+  ids(slice_of(school, ["class"], budget, limits))
 }
 
 test "links are followed nearest first, until the budget is spent" {
@@ -170,7 +150,7 @@ test "a candidate that requires too many new records is left out whole" {
 }
 
 // The desk needs two new records when the room lists it, and one when the lamp does.
-const study: List<(Text, List<Link<Text>>)> = [
+const study: Rows = [
   ("room", [:one_to_many("things", ["desk", "lamp"])]),
   ("desk", [:required("maker", "acme"), :required("wood", "oak")]),
   ("lamp", [:required("maker", "acme"), :optional("stands_on", "desk")]),
@@ -255,45 +235,30 @@ test "a candidate is read no further than the room that's left, whatever the lim
   expect reads_of_chains(5, Limits { required: 1000 }) == 1 + 3 * 4
 }
 
-// Writes a link that's left empty as "id-name", a loop in brackets, and a fill-in as "id+name".
-fn outline(slice: Slice<Text>) -> Text {
-  slice.loading_order
-    .map(step => match step {
-      :load(load) => outline_load(load)
-      :load_together(loads) => "[{loads.map(outline_load).sorted().join(" ")}]"
-      :fill_in(link) => "{link.from}+{link.name}"
-    })
-    .join(" ")
-}
-
-fn outline_load(load: Load<Text>) -> Text {
-  load.id + load.leave_empty.map(link => "-{link.name}").join("")
-}
-
-expect outline(slice_of(shop, [], 9)) == ""
+expect steps(slice_of(shop, [], 9)) == ""
 
 test "a record is loaded after what it requires" {
-  expect outline(slice_of(shop, ["order 2"], 9)) == "peru ann order 2"
+  expect steps(slice_of(shop, ["order 2"], 9)) == "peru ann order 2"
 }
 
 test "with no loop, an optional link's target is loaded first, and nothing is postponed" {
-  expect outline(slice_of(school, ["tom"], 9)) == "cal gus attic c1 tom"
+  expect steps(slice_of(school, ["tom"], 9)) == "cal gus attic c1 tom"
 }
 
 test "an optional link out of the slice is left empty for good, and is listed" {
   slice = slice_of(school, ["attic"], 2)
-  expect outline(slice) == "cal attic-guard"
+  expect steps(slice) == "cal attic-guard"
   expect slice.dropped_links == [Reference<Text> { from: "attic", name: "guard", to: "gus" }]
 }
 
 test "an optional link that wasn't followed is kept if its target is there anyway" {
   slice = slice_of(school, ["attic", "gus"], 9, Limits { optional: Reach { depth: 0 } })
-  expect outline(slice) == "gus attic-cleaner"
+  expect steps(slice) == "gus attic-cleaner"
 }
 
 test "a loop is broken at its optional link, from whichever end it's found" {
   rows: Rows = [("team", [:optional("lead", "lea")]), ("lea", [:required("team", "team")])]
-  expect outline(slice_of(rows, [each("team", "lea")], 9)) == "team-lead lea team+lead"
+  expect steps(slice_of(rows, [each("team", "lea")], 9)) == "team-lead lea team+lead"
 }
 
 test "a ring of optional links has only one postponed" {
@@ -307,7 +272,7 @@ test "a link that leaves a loop isn't postponed" {
     ("lea", [:required("team", "team")]),
   ]
 
-  expect outline(slice_of(rows, ["team"], 9)) == "png team-lead lea team+lead"
+  expect steps(slice_of(rows, ["team"], 9)) == "png team-lead lea team+lead"
 }
 
 test "a loop of required links loads together, between what it needs and what needs it" {
@@ -317,10 +282,10 @@ test "a loop of required links loads together, between what it needs and what ne
     ("hen", [:required("egg", "egg")]),
   ]
 
-  expect outline(slice_of(rows, ["cake"], 9)) == "box [egg hen] cake"
+  expect steps(slice_of(rows, ["cake"], 9)) == "box [egg hen] cake"
 }
 
 test "a link from a record to itself is a loop too" {
-  expect outline(slice_of([("a", [:required("root", "a")])], ["a"], 1)) == "[a]"
-  expect outline(slice_of([("a", [:optional("boss", "a")])], ["a"], 1)) == "a-boss a+boss"
+  expect steps(slice_of([("a", [:required("root", "a")])], ["a"], 1)) == "[a]"
+  expect steps(slice_of([("a", [:optional("boss", "a")])], ["a"], 1)) == "a-boss a+boss"
 }

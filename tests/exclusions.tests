@@ -1,47 +1,15 @@
-// Examples of records that are kept out. X alone is excluded, unless a test says otherwise.
+// Examples of records that are kept out.
 
-import slices { GivenUpLink, Limits, Link, Load, Reach, Reference, Shortfall, Slice }
-
-// A database, as the links of each record that has any. A later row adds to a record's links.
-type Rows = List<(Text, List<Link<Text>>)>
-
-// A slice, and the ids that the neighbor function was asked about.
-data Run { slice: Slice<Text>, asked: List<Text> }
-
-data NoSuchRecord {}
-
-// No database has a record Z.
-fn run(
-  rows: Rows,
-  seeds: [Text],
-  budget: Size = 10,
-  limits: Limits = Limits {},
-  excluded: [Text] = ["X"],
-) -> Run {
-  var asked = List<Text>()
-  slice = slices.extract(seeds, budget, id => {
-    if id == "Z" { fail NoSuchRecord {} }
-    asked.push(id)
-    rows.filter(row => row.0 == id).flat_map(row => row.1)
-  }, limits, excluded)
-
-  Run { slice, asked }
-}
-
-// The records, then each link that was given up, and then each seed that was kept out.
-fn Run.outline(self) -> Text {
-  given_up = @slice.given_up_links.map(link => ", gave up {link.from}.{link.name}")
-  kept_out = @slice.kept_out_seeds.map(seed => ", kept out {seed}")
-  @slice.records.keys().join(" ") + given_up.join("") + kept_out.join("")
-}
+import slices { Limits, Load, Reach, Reference, Shortfall }
+import ./examples { Rows, Run, run }
 
 const family: Rows = [("H", [:one_to_many("all", ["A", "X", "B"])]), ("X", [:optional("pet", "Y")])]
 
 test "an excluded record isn't admitted or read, and the search doesn't go on through it" {
-  found = run(family, ["H"], each(3, 10))
+  found = run(family, ["H"], each(3, 10), excluded: ["X"])
   expect found.outline() == "H A B"
   expect found.asked == ["H", "A", "B"]
-  expect run(family, ["H"], excluded: []).outline() == "H A X B Y"
+  expect run(family, ["H"]).outline() == "H A X B Y"
 }
 
 test "the exclusions may repeat an id, or name one that doesn't exist" {
@@ -51,12 +19,13 @@ test "the exclusions may repeat an id, or name one that doesn't exist" {
 }
 
 test "an excluded record takes its place in a one-to-many fan-out" {
-  expect run(family, ["H"], 10, Limits { one_to_many: Reach { fan_out: 2 } }).outline() == "H A"
+  limits = Limits { one_to_many: Reach { fan_out: 2 } }
+  expect run(family, ["H"], 10, limits, excluded: ["X"]).outline() == "H A"
 }
 
 test "another link can bring in what lies beyond an excluded record" {
   more: Rows = [("B", [:optional("friend", "Y")])]
-  found = run(family + more, ["H"])
+  found = run(family + more, ["H"], excluded: ["X"])
   expect found.outline() == "H A B Y"
   expect found.slice.records["Y"].reason == :optional("B", "friend")
   expect found.slice.records["Y"].distance == 2
@@ -70,7 +39,7 @@ const rep = Reference<Text> { from: "C", name: "rep", to: "X" }
 const backup = Reference<Text> { from: "C", name: "backup", to: "S" }
 
 test "an optional link to an excluded record is left empty, and listed as dropped" {
-  found = run(client, ["C"])
+  found = run(client, ["C"], excluded: ["X"])
   expect found.outline() == "C K S"
   expect found.slice.loading_order.last() == :load(Load<Text> { id: "C", leave_empty: [rep] })
   expect found.slice.dropped_links == [rep]
@@ -78,7 +47,7 @@ test "an optional link to an excluded record is left empty, and listed as droppe
 }
 
 test "an excluded record takes its place in an optional fan-out" {
-  found = run(client, ["C"], 10, Limits { optional: Reach { fan_out: 1 } })
+  found = run(client, ["C"], 10, Limits { optional: Reach { fan_out: 1 } }, excluded: ["X"])
   expect found.outline() == "C K"
   expect found.slice.dropped_links == [rep, backup]
 }
@@ -97,7 +66,8 @@ test "excluded seeds are listed once each, in the order of the seeds, and never 
   expect not (small.asked + empty.asked).has(each("X", "Y"))
 }
 
-// H lists these targets, with a patience of 1. M is over the `required` limit, and N requires X.
+// H lists these targets, with a patience of 1. M is over the `required` limit, and N requires X,
+// which is excluded.
 fn listing(targets: List<Text>, required: Size? = 0) -> Run {
   rows: Rows = [
     ("H", [:one_to_many("all", targets)]),
@@ -105,7 +75,7 @@ fn listing(targets: List<Text>, required: Size? = 0) -> Run {
     ("N", [:required("x", "X")]),
   ]
 
-  run(rows, ["H"], 10, Limits { required, patience: 1 })
+  run(rows, ["H"], 10, Limits { required, patience: 1 }, excluded: ["X"])
 }
 
 test "an excluded target isn't a miss" { expect listing(["X", "A"]).outline() == "H A" }
@@ -135,25 +105,25 @@ const dependents: Rows = [
 
 test "a seed whose bundle has an excluded record is kept out, whatever the budget" {
   seed: Text = each("S", "O", "L", "T")
-  found = run(dependents, [seed, seed], each(0..=5))
+  found = run(dependents, [seed, seed], each(0..=5), excluded: ["X"])
   expect found.slice.kept_out_seeds == [seed]
   expect found.slice.records.is_empty() and found.slice.refused_seeds.is_empty()
   expect not found.asked.has("X")
 }
 
 test "a seed that's kept out takes no room, and the rest of its bundle may still get in" {
-  expect run(dependents, ["T", "A"], 1).outline() == "A, kept out T"
+  expect run(dependents, ["T", "A"], 1, excluded: ["X"]).outline() == "A, kept out T"
 }
 
 test "an optional link is dropped if its target's bundle has an excluded record" {
-  found = run(client + dependents, ["C"])
+  found = run(client + dependents, ["C"], excluded: ["X"])
   expect found.outline() == "C K"
   expect found.slice.dropped_links == [rep, backup]
 }
 
 test "a bundle is read no further once it's known to have an excluded record" {
   rows: Rows = [("S", [:required("first", "A"), :parts("rest", ["B", "X", "Z"])])]
-  found = run(rows, ["S"], each(0, 1, 10))
+  found = run(rows, ["S"], each(0, 1, 10), excluded: ["X"])
   expect found.slice.kept_out_seeds == ["S"]
   expect found.asked == ["S"]
 }
@@ -166,18 +136,21 @@ test "what a kept-out record requires can still come in with another" {
     ("B", [:required("g", "G")]),
   ]
 
-  expect run(rows, ["H"]).outline() == "H B G"
+  expect run(rows, ["H"], excluded: ["X"]).outline() == "H B G"
 }
 
 test "a bundle is read no further once it comes to a record that was found to be kept out" {
   more: Rows = [("U", [:required("order", "O"), :required("other", "Z")])]
-  expect run(dependents + more, ["S", "U"], each(0, 1, 10)).slice.kept_out_seeds == ["S", "U"]
+  found = run(dependents + more, ["S", "U"], each(0, 1, 10), excluded: ["X"])
+  expect found.slice.kept_out_seeds == ["S", "U"]
+  expect found.asked == ["S", "O", "L", "U"]
 }
 
-// The seeds are B and H, and H lists these targets, with a patience of 1.
+// The seeds are B and H, and H lists these targets, with a patience of 1. X is excluded.
 fn after_seed(rows: Rows, targets: List<Text>, budget: Size, fan_out: Size? = none) -> Run {
   hub: Rows = [("H", [:one_to_many("all", targets)])]
-  run(rows + hub, ["B", "H"], budget, Limits { one_to_many: Reach { fan_out }, patience: 1 })
+  limits = Limits { one_to_many: Reach { fan_out }, patience: 1 }
+  run(rows + hub, ["B", "H"], budget, limits, excluded: ["X"])
 }
 
 test "a refused seed isn't a miss, but takes its place in a fan-out" {
@@ -220,8 +193,8 @@ test "a hundred orders that are kept out cut off the rest only if they aren't se
   var rows: Rows = bad.map(id => (id, [:required("x", "X")]))
   rows.push(("H", [:one_to_many("orders", bad + good)]))
 
-  slice = run(rows, bad + ["H"], 2000).slice
+  slice = run(rows, bad + ["H"], 2000, excluded: ["X"]).slice
   expect slice.records.keys() == ["H"] + good
   expect slice.kept_out_seeds == bad and slice.given_up_links.is_empty()
-  expect run(rows, ["H"], 2000).outline() == "H, gave up H.orders"
+  expect run(rows, ["H"], 2000, excluded: ["X"]).outline() == "H, gave up H.orders"
 }

@@ -1,31 +1,7 @@
 // Examples of records that come with all of their parts.
 
 import slices { GivenUpLink, Limits, Link, Reach, Reference, Shortfall, Slice }
-
-// A database, as the links of each record that has any. A later row adds to a record's links.
-type Rows = List<(Text, List<Link<Text>>)>
-
-fn slice_of(rows: Rows, seeds: [Text], budget: Size, limits: Limits = Limits {}) -> Slice<Text> {
-  slices.extract(
-    seeds,
-    budget,
-    id => rows.filter(row => row.0 == id).flat_map(row => row.1),
-    limits,
-  )
-}
-
-fn ids(slice: Slice<Text>) -> Text { slice.records.keys().join(" ") }
-
-// Writes a link that's left empty as "id-name", a loop in brackets, and a fill-in as "id+name".
-fn steps(slice: Slice<Text>) -> Text {
-  slice.loading_order
-    .map(step => match step {
-      :load(load) => load.id + load.leave_empty.map(link => "-{link.name}").join("")
-      :load_together(loads) => "{loads.map(load => load.id)}"
-      :fill_in(link) => "{link.from}+{link.name}"
-    })
-    .join(" ")
-}
+import ./examples { Rows, ids, slice_of, steps }
 
 const order: Rows = [
   ("O", [:required("customer", "C"), :parts("lines", ["L1", "L2"])]),

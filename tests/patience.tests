@@ -1,36 +1,18 @@
 // Examples of when a one-to-many link is given up. The only seed is always H.
 
-import slices { Limits, Link, Reach, Slice }
-
-// A slice, and the ids that the neighbor function was asked about.
-data Run { slice: Slice<Text>, asked: List<Text> }
-
-fn run(budget: Size, limits: Limits, links_of: fn(Text) -> List<Link<Text>>) -> Run {
-  var asked = List<Text>()
-  slice = slices.extract<Text>(["H"], budget, id => {
-    asked.push(id)
-    links_of(id)
-  }, limits)
-
-  Run { slice, asked }
-}
-
-// The records, and then each link that was given up.
-fn Run.outline(self) -> Text {
-  given_up = @slice.given_up_links.map(link => ", gave up {link.from}.{link.name}")
-  @slice.records.keys().join(" ") + given_up.join("")
-}
+import slices { Limits, Link, Reach }
+import ./examples { Run, run_with }
 
 // H's "lines" are c1, c2 and so on. Each requires H and a record of its own, p1, p2 and so on.
 fn with_lines(count: Size, budget: Size, limits: Limits = Limits {}) -> Run {
-  run(budget, limits, id => {
+  run_with(["H"], budget, id => {
     if id == "H" {
       return [:one_to_many("lines", List.filled_by(count, at => "c{at + 1}"))]
     }
 
     number = id.strip_prefix("c") else return []
     [:required("head", "H"), :required("product", "p{number}")]
-  })
+  }, limits)
 }
 
 const four_lines = "H c1 p1 c2 p2 c3 p3 c4 p4"
@@ -70,10 +52,15 @@ fn with_links(
   reach: Reach = Reach {},
   budget: Size = 10,
 ) -> Run {
-  run(budget, Limits { required: 0, one_to_many: reach, patience }, id => {
-    if id == "H" { return links }
-    if id.starts_with("b") { [:required("part", "part of {id}")] } else { [] }
-  })
+  run_with(
+    ["H"],
+    budget,
+    id => {
+      if id == "H" { return links }
+      if id.starts_with("b") { [:required("part", "part of {id}")] } else { [] }
+    },
+    Limits { required: 0, one_to_many: reach, patience },
+  )
 }
 
 test "a target that's admitted sets the count back to 0" {
