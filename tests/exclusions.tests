@@ -145,56 +145,3 @@ test "a bundle is read no further once it comes to a record that was found to be
   expect found.slice.kept_out_seeds == ["S", "U"]
   expect found.asked == ["S", "O", "L", "U"]
 }
-
-// The seeds are B and H, and H lists these targets, with a patience of 1. X is excluded.
-fn after_seed(rows: Rows, targets: List<Text>, budget: Size, fan_out: Size? = none) -> Run {
-  hub: Rows = [("H", [:one_to_many("all", targets)])]
-  limits = Limits { one_to_many: Reach { fan_out }, patience: 1 }
-  run(rows + hub, ["B", "H"], budget, limits, excluded: ["X"])
-}
-
-test "a refused seed isn't a miss, but takes its place in a fan-out" {
-  rows: Rows = [("B", [:parts("pieces", ["P", "Q", "R"])])]
-  refused = Map<Text, Shortfall>.of_pairs([("B", Shortfall { size: 4, missing: 4, room: 3 })])
-  found = after_seed(rows, ["B", "A"], 3)
-  expect found.outline() == "H A" and found.slice.refused_seeds == refused
-
-  narrow = after_seed(rows, ["B", "A"], 3, fan_out: 1)
-  expect narrow.outline() == "H" and narrow.slice.refused_seeds == refused
-}
-
-test "a seed that's kept out isn't a miss, but takes its place in a fan-out" {
-  rows: Rows = [("B", [:required("x", "X")])]
-  expect after_seed(rows, ["B", "A"], 3).outline() == "H A, kept out B"
-  expect after_seed(rows, ["B", "A"], 3, fan_out: 1).outline() == "H, kept out B"
-}
-
-const indirect: Rows = [
-  ("B", [:required("m", "M")]),
-  ("M", [:required("x", "X")]),
-  ("N", [:required("x", "X")]),
-]
-
-test "a link with only a kept-out seed left isn't given up" {
-  expect after_seed(indirect, ["N", "B"], 10).outline() == "H, kept out B"
-}
-
-test "a seed that's kept out doesn't set the count of misses back" {
-  expect after_seed(indirect, ["N", "B", "A"], 10).outline() == "H, gave up H.all, kept out B"
-}
-
-test "the rest of a kept-out seed's bundle hasn't had its try" {
-  expect after_seed(indirect, ["M", "A"], 10).outline() == "H, gave up H.all, kept out B"
-}
-
-test "a hundred orders that are kept out cut off the rest only if they aren't seeds" {
-  bad = List.filled_by(100, at => "bad {at}")
-  good = List.filled_by(1000, at => "good {at}")
-  var rows: Rows = bad.map(id => (id, [:required("x", "X")]))
-  rows.push(("H", [:one_to_many("orders", bad + good)]))
-
-  slice = run(rows, bad + ["H"], 2000, excluded: ["X"]).slice
-  expect slice.records.keys() == ["H"] + good
-  expect slice.kept_out_seeds == bad and slice.given_up_links.is_empty()
-  expect run(rows, ["H"], 2000, excluded: ["X"]).outline() == "H, gave up H.orders"
-}

@@ -1,9 +1,10 @@
-// Examples of when a one-to-many link is given up. The only seed is always H.
+// Examples of when a one-to-many link is given up.
 
-import slices { Limits, Link, Reach }
-import ./examples { Run, run_with }
+import slices { Limits, Link, Reach, Shortfall }
+import ./examples { Rows, Run, run, run_with }
 
-// H's "lines" are c1, c2 and so on. Each requires H and a record of its own, p1, p2 and so on.
+// The seed is H, whose "lines" are c1, c2 and so on. Each requires H and a record of its own, p1,
+// p2 and so on.
 fn with_lines(count: Size, budget: Size, limits: Limits = Limits {}) -> Run {
   run_with(["H"], budget, id => {
     if id == "H" {
@@ -45,7 +46,7 @@ fn many(name: Str, targets: Str) -> Link<Text> {
   :one_to_many(name, targets.words().map(target => "{target}"))
 }
 
-// H has these links. Each b is passed over when it's tried, and each s has no links.
+// The seed H has these links. Each b is passed over when it's tried, and each s has no links.
 fn with_links(
   links: [Link<Text>],
   patience: Size,
@@ -114,4 +115,57 @@ test "no order of eight targets has more misses in a row than the patience, or s
     expect found.slice.given_up_links.is_empty() == (tries.size == 8)
     expect tries.size == 8 or tries.ends_with("b".repeat(patience))
   }
+}
+
+// The seeds are B and H, and H lists these targets, with a patience of 1. X is excluded.
+fn after_seed(rows: Rows, targets: List<Text>, budget: Size, fan_out: Size? = none) -> Run {
+  hub: Rows = [("H", [:one_to_many("all", targets)])]
+  limits = Limits { one_to_many: Reach { fan_out }, patience: 1 }
+  run(rows + hub, ["B", "H"], budget, limits, excluded: ["X"])
+}
+
+test "a refused seed isn't a miss, but takes its place in a fan-out" {
+  rows: Rows = [("B", [:parts("pieces", ["P", "Q", "R"])])]
+  refused = Map<Text, Shortfall>.of_pairs([("B", Shortfall { size: 4, missing: 4, room: 3 })])
+  found = after_seed(rows, ["B", "A"], 3)
+  expect found.outline() == "H A" and found.slice.refused_seeds == refused
+
+  narrow = after_seed(rows, ["B", "A"], 3, fan_out: 1)
+  expect narrow.outline() == "H" and narrow.slice.refused_seeds == refused
+}
+
+test "a seed that's kept out isn't a miss, but takes its place in a fan-out" {
+  rows: Rows = [("B", [:required("x", "X")])]
+  expect after_seed(rows, ["B", "A"], 3).outline() == "H A, kept out B"
+  expect after_seed(rows, ["B", "A"], 3, fan_out: 1).outline() == "H, kept out B"
+}
+
+const indirect: Rows = [
+  ("B", [:required("m", "M")]),
+  ("M", [:required("x", "X")]),
+  ("N", [:required("x", "X")]),
+]
+
+test "a link with only a kept-out seed left isn't given up" {
+  expect after_seed(indirect, ["N", "B"], 10).outline() == "H, kept out B"
+}
+
+test "a seed that's kept out doesn't set the count of misses back" {
+  expect after_seed(indirect, ["N", "B", "A"], 10).outline() == "H, gave up H.all, kept out B"
+}
+
+test "the rest of a kept-out seed's bundle hasn't had its try" {
+  expect after_seed(indirect, ["M", "A"], 10).outline() == "H, gave up H.all, kept out B"
+}
+
+test "a hundred orders that are kept out cut off the rest only if they aren't seeds" {
+  bad = List.filled_by(100, at => "bad {at}")
+  good = List.filled_by(1000, at => "good {at}")
+  var rows: Rows = bad.map(id => (id, [:required("x", "X")]))
+  rows.push(("H", [:one_to_many("orders", bad + good)]))
+
+  slice = run(rows, bad + ["H"], 2000, excluded: ["X"]).slice
+  expect slice.records.keys() == ["H"] + good
+  expect slice.kept_out_seeds == bad and slice.given_up_links.is_empty()
+  expect run(rows, ["H"], 2000, excluded: ["X"]).outline() == "H, gave up H.orders"
 }
