@@ -72,7 +72,7 @@ fn checked_slice(world: World) -> Slice<Int> {
     world.links[id]
   }, world.limits, world.excluded)
 
-  expect not world.excluded.any(id => slice.records.has(id) or asked.has(id))
+  expect not world.excluded.any(id => slice.records.has(id))
   expect slice.records.size <= world.budget
   for id, record in slice.records {
     expect record.links == world.links[id]
@@ -81,27 +81,48 @@ fn checked_slice(world: World) -> Slice<Int> {
     check_reason(world, slice, id)
   }
 
-  seeds_read = check_seeds(world, slice)
+  model = model_of(world, slice)
+  check_seeds(world, slice, model)
   check_bundles(world, slice)
-  (tried, candidates_read) = check_candidates(world, slice)
+  check_candidates(slice, model)
   check_nothing_is_missed(world, slice)
-  check_reads(world, tried, asked)
-  expect asked.all(id => seeds_read.has(id) or candidates_read.has(id))
+  check_reads(world, model, asked)
   slice
 }
 
-// Only the seeds, the targets that are tried and their bundles are read, and none twice.
-fn check_reads(world: World, tried: Set<Int>, asked: [Int]) {
-  starts = world.seeds.filter(seed => not world.excluded.has(seed)) + tried.keys()
-  expect starts.all(id => asked.has(id))
-  allowed = Set.of(starts.flat_map(id => world.bundle(id).keys()))
-  expect asked.all(id => allowed.has(id))
+fn check_seeds(world: World, slice: Slice<Int>, model: Model) {
+  expect slice.refused_seeds == model.refused and slice.kept_out_seeds == model.kept_out
+  expect Set.of(slice.records.filter((_, record) => record.distance == 0).keys()) == model.seeded
+  for seed in world.seeds {
+    expect slice.records.has(seed) != (model.refused.has(seed) or model.kept_out.has(seed))
+  }
+}
+
+fn check_candidates(slice: Slice<Int>, model: Model) {
+  expect Set.of(slice.records.keys()) == model.admitted
+  expect slice.given_up_links == model.given_up
+}
+
+fn check_reads(world: World, model: Model, asked: [Int]) {
+  // Nothing is read twice, and nothing that's excluded is read at all.
   expect Set.of(asked).size == asked.size
+  expect not asked.any(id => world.excluded.has(id))
+
+  // Each other seed and each target that's tried is read, and nothing outside their bundles.
+  starts = model.tries.map(attempt => attempt.start).filter(id => not world.excluded.has(id))
+  expect starts.all(id => asked.has(id))
+  in_bundles = Set.of(starts.flat_map(id => world.bundle(id).keys()))
+  expect asked.all(id => in_bundles.has(id))
+
+  // What searches remember may spare a read, but never adds one.
+  without_memory = Set.of(model.tries.flat_map(attempt => plain_reads(world, attempt)))
+  expect asked.all(id => without_memory.has(id))
 }
 
 // What a search reads if it remembers nothing of those before it. It goes breadth first, and stops
 // once it knows of an excluded record, or of more than `room` new ones.
-fn plain_reads(world: World, start: Int, admitted: Set<Int>, room: Int) -> List<Int> {
+fn plain_reads(world: World, attempt: Try) -> List<Int> {
+  Try { start, admitted, room } = attempt
   var known = Set.of([start]), done: Size = 0
   while done < known.size <= room and not world.excluded.any(id => known.has(id)) {
     for link in world.links[known.key_at(done)] {
@@ -115,35 +136,8 @@ fn plain_reads(world: World, start: Int, admitted: Set<Int>, room: Int) -> List<
   copy known.keys()[..done]
 }
 
-// The model tries each seed in turn on whole sets. Returns the records that may be read for them.
-fn check_seeds(world: World, slice: Slice<Int>) -> Set<Int> {
-  var admitted = Set<Int>(), refused = Map<Int, Shortfall>(), kept_out = List<Int>()
-  var may_read = Set<Int>()
-  for seed in world.seeds {
-    may_read.extend(plain_reads(world, seed, admitted, world.links.size))
-    bundle = world.bundle(seed)
-    missing = bundle.difference(admitted).size
-    room = world.budget - admitted.size
-    if world.keeps_out(seed) {
-      kept_out.push_unique(seed)
-    } else if missing <= room {
-      admitted.add_all(bundle)
-    } else if not refused.has(seed) {
-      refused[seed] = Shortfall { size: bundle.size, missing, room }
-    }
-  }
-
-  expect slice.refused_seeds == refused and slice.kept_out_seeds == kept_out
-  expect Set.of(slice.records.filter((_, record) => record.distance == 0).keys()) == admitted
-  for seed in world.seeds {
-    expect slice.records.has(seed) != (refused.has(seed) or kept_out.has(seed))
-  }
-
-  may_read
-}
-
 // The slice is one bundle after another, each of them breadth first from a seed or a candidate.
-// The model queues every link's target, and skips those that are there by the time it gets to them.
+// This queues every link's target, and skips those that are there by the time it gets to them.
 fn check_bundles(world: World, slice: Slice<Int>) {
   var reasons = Map<Int, Reason<Int>>()
   for first, record in slice.records {
@@ -166,49 +160,6 @@ fn check_bundles(world: World, slice: Slice<Int>) {
 
   expect slice.records.keys() == reasons.keys()
   expect slice.records.values().map(record => record.reason) == reasons.values()
-}
-
-// The model starts from what the seeds brought, and gives each target in reach one try, unless it's
-// excluded, has had its try as a seed, or its link is given up. Returns the targets that it tried,
-// and the records that may be read for them.
-fn check_candidates(world: World, slice: Slice<Int>) -> (Set<Int>, Set<Int>) {
-  var admitted = Set.of(slice.records.filter((_, record) => record.distance == 0).keys())
-  var tried = Set<Int>(), given_up = List<GivenUpLink<Int>>(), may_read = Set<Int>()
-  for from, _ in slice.records {
-    for link in world.links[from] {
-      var fits = List<Bool>()  // How each try through this link ended.
-      for target in targets_in_reach(world, slice, from, link) {
-        if world.excluded.has(target) or world.seeds.has(target) { continue }
-        if admitted.size == world.budget or admitted.has(target) or tried.has(target) { continue }
-        if link is :one_to_many(name, _) and ends_in_misses(fits, world.limits.patience) {
-          given_up.push(GivenUpLink { from, name })
-          break
-        }
-
-        tried.add(target)
-        room = min(world.budget - admitted.size, (world.limits.required else world.budget) + 1)
-        may_read.extend(plain_reads(world, target, admitted, room))
-        fits.push(try_to_admit(world, target, edit admitted))
-      }
-    }
-  }
-
-  expect Set.of(slice.records.keys()) == admitted
-  expect slice.given_up_links == given_up
-  (tried, may_read)
-}
-
-fn ends_in_misses(fits: [Bool], patience: Size?) -> Bool {
-  patience is some(count) and fits.last_items(count) == List.filled(count, false)
-}
-
-fn try_to_admit(world: World, candidate: Int, edit admitted: Set<Int>) -> Bool {
-  if world.keeps_out(candidate) { return false }
-  missing = world.bundle(candidate).difference(admitted)
-  if world.limits.required is some(most) and missing.size - 1 > most { return false }
-  if admitted.size + missing.size > world.budget { return false }
-  admitted.add_all(missing)
-  true
 }
 
 fn targets_in_reach(world: World, slice: Slice<Int>, id: Int, link: Link<Int>) -> List<Int> {
@@ -287,4 +238,78 @@ fn many_in_reach(world: World, slice: Slice<Int>, id: Int) -> List<(Text, Int)> 
 fn in_reach<T: Copy + Owned>(targets: [T], reach: Reach, distance: Int) -> List<T> {
   if reach.depth is some(depth) and distance >= depth { return [] }
   copy targets.first_items(reach.fan_out else targets.size)
+}
+
+// A plain model of which records get in. It works on whole sets.
+data Model {
+  admitted: Set<Int> = Set(),
+  // What had been admitted once the seeds had been tried.
+  seeded: Set<Int> = Set(),
+  refused: Map<Int, Shortfall> = Map(),
+  kept_out: List<Int> = [],
+  given_up: List<GivenUpLink<Int>> = [],
+  tries: List<Try> = [],
+}
+
+// One try of a seed or a candidate: what had been admitted by then, and how many new records may be
+// looked at. A seed's bundle may be read to its end.
+data Try { start: Int, admitted: Set<Int>, room: Int }
+
+// The model takes only the order of the records and their distances from the slice.
+// `check_bundles` and `check_reason` check those.
+fn model_of(world: World, slice: Slice<Int>) -> Model {
+  var model = Model {}
+  for seed in world.seeds { model.try_seed(world, seed) }
+  model.seeded = model.admitted
+  for from, _ in slice.records {
+    for link in world.links[from] {
+      model.follow(world, from, link, targets_in_reach(world, slice, from, link))
+    }
+  }
+
+  model
+}
+
+fn Model.try_seed(edit self, world: World, seed: Int) {
+  @tries.push(Try { start: seed, admitted: @admitted, room: world.links.size })
+  bundle = world.bundle(seed)
+  missing = bundle.difference(@admitted).size
+  room = world.budget - @admitted.size
+  if world.keeps_out(seed) {
+    @kept_out.push_unique(seed)
+  } else if missing <= room {
+    @admitted.add_all(bundle)
+  } else if not @refused.has(seed) {
+    @refused[seed] = Shortfall { size: bundle.size, missing, room }
+  }
+}
+
+// Gives each target one try, unless it's excluded, has had its try, or the link is given up.
+fn Model.follow(edit self, world: World, from: Int, link: Link<Int>, targets: [Int]) {
+  var fits = List<Bool>()  // How each try through this link ended.
+  for target in targets {
+    if world.excluded.has(target) or @tries.any(attempt => attempt.start == target) { continue }
+    if @admitted.size == world.budget or @admitted.has(target) { continue }
+    if link is :one_to_many(name, _) and ends_in_misses(fits, world.limits.patience) {
+      @given_up.push(GivenUpLink { from, name })
+      return
+    }
+
+    fits.push(@try_candidate(world, target))
+  }
+}
+
+fn ends_in_misses(fits: [Bool], patience: Size?) -> Bool {
+  patience is some(count) and fits.last_items(count) == List.filled(count, false)
+}
+
+fn Model.try_candidate(edit self, world: World, candidate: Int) -> Bool {
+  room = min(world.budget - @admitted.size, (world.limits.required else world.budget) + 1)
+  @tries.push(Try { start: candidate, admitted: @admitted, room })
+  if world.keeps_out(candidate) { return false }
+  missing = world.bundle(candidate).difference(@admitted)
+  if world.limits.required is some(most) and missing.size - 1 > most { return false }
+  if @admitted.size + missing.size > world.budget { return false }
+  @admitted.add_all(missing)
+  true
 }
