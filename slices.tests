@@ -44,6 +44,17 @@ test "a seed that's crowded out is told what it shares with the seeds before it"
   expect "{shortfall}" == "needs 4 records (2 new, with room for 1)"
 }
 
+test "seeds are tried in order, so a larger budget can refuse one that a smaller admitted" {
+  rows: Rows = [("A", [:required("p", "P"), :required("q", "Q")])]
+  small = slice_of(rows, ["A", "B"], 2)
+  expect ids(small) == "B"
+  expect small.refused_seeds == Map.of_pairs([("A", Shortfall { size: 3, missing: 3, room: 2 })])
+
+  large = slice_of(rows, ["A", "B"], 3)
+  expect ids(large) == "A P Q" and large.refused_seeds.keys() == ["B"]
+  expect "{large.refused_seeds["B"]}" == "needs 1 record (1 new, with room for 0)"
+}
+
 test "a repeated seed is reported as it stood at its first try" {
   refused = slice_of(shop, ["order 1", "tea", "order 1"], 2).refused_seeds
   expect refused == Map.of_pairs([("order 1", Shortfall { size: 4, missing: 4, room: 2 })])
@@ -131,6 +142,12 @@ test "each kind of link has its own fan-out" {
 
   expect ids_around_class(99, Limits { one_to_many: Reach { fan_out: 2 } })
     == "class tom attic c1 pam pat cal gus m1"
+}
+
+test "a fan-out counts a target that's repeated, or is already in the slice" {
+  rows: Rows = [("H", [:one_to_many("all", ["H", "A", "A", "B"])])]
+  expect ids(slice_of(rows, ["H"], 10, Limits { one_to_many: Reach { fan_out: 3 } })) == "H A"
+  expect ids(slice_of(rows, ["H"], 10, Limits { one_to_many: Reach { fan_out: 4 } })) == "H A B"
 }
 
 test "a record beyond the limits isn't read, so it can't make the call fail" {
@@ -283,6 +300,24 @@ test "a loop of required links loads together, between what it needs and what ne
   ]
 
   expect steps(slice_of(rows, ["cake"], 9)) == "box [egg hen] cake"
+}
+
+test "an optional link within a loop of required links is postponed" {
+  rows: Rows = [("A", [:required("b", "B"), :optional("best", "B")]), ("B", [:required("a", "A")])]
+  expect steps(slice_of(rows, ["A"], 10)) == "[A-best B] A+best"
+}
+
+test "two optional links to one record are each filled in, or each dropped" {
+  rows: Rows = [
+    ("H", [:optional("billing", "A"), :optional("shipping", "A")]),
+    ("A", [:required("owner", "H")]),
+  ]
+
+  expect steps(slice_of(rows, ["H"], 2)) == "H-billing-shipping A H+billing H+shipping"
+
+  alone = slice_of(rows, ["H"], 1)
+  expect ids(alone) == "H"
+  expect alone.dropped_links.map(link => link.name) == ["billing", "shipping"]
 }
 
 test "a link from a record to itself is a loop too" {

@@ -1,7 +1,7 @@
 // Examples of records that come with all of their parts.
 
 import slices { GivenUpLink, Limits, Link, Reach, Reference, Shortfall, Slice }
-import ./examples { Rows, ids, slice_of, steps }
+import ./examples { Rows, ids, run, slice_of, steps }
 
 const order: Rows = [
   ("O", [:required("customer", "C"), :parts("lines", ["L1", "L2"])]),
@@ -84,6 +84,21 @@ test "a part's optional link is dropped if its target doesn't fit" {
   slice = slice_of(order + extras, ["O"], 6)
   expect ids(slice) == "O C L1 L2 P1 P2"
   expect slice.dropped_links == [Reference<Text> { from: "L2", name: "coupon", to: "K" }]
+}
+
+test "a part's optional links are followed only as deep as its owner's" {
+  rows: Rows = [
+    ("H", [:parts("lines", ["L"])]),
+    ("L", [:optional("kit", "K")]),
+    ("K", [:parts("pieces", ["M"])]),
+    ("M", [:optional("maker", "Z")]),
+  ]
+
+  found = run(rows, ["H"], 10, Limits { optional: Reach { depth: 1 } })
+  expect found.outline() == "H L K M"
+  expect found.slice.records.values().map(record => record.distance) == [0, 0, 1, 1]
+  expect found.slice.dropped_links == [Reference<Text> { from: "M", name: "maker", to: "Z" }]
+  expect not found.asked.has("Z")
 }
 
 // A and B have parts, and D has these.

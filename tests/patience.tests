@@ -134,6 +134,20 @@ test "a refused seed isn't a miss, but takes its place in a fan-out" {
   expect narrow.outline() == "H" and narrow.slice.refused_seeds == refused
 }
 
+test "a link with only a refused seed left isn't given up, but one with more behind it is" {
+  rows: Rows = [
+    ("B", [:parts("pieces", ["B1", "B2", "B3"])]),
+    ("N", [:parts("pieces", ["N1", "N2", "N3"])]),
+  ]
+
+  refused = Map<Text, Shortfall>.of_pairs([("B", Shortfall { size: 4, missing: 4, room: 3 })])
+  spent = after_seed(rows, ["N", "B"], 3)
+  expect spent.outline() == "H" and spent.slice.refused_seeds == refused
+
+  stopped = after_seed(rows, ["N", "B", "A"], 3)
+  expect stopped.outline() == "H, gave up H.all" and stopped.slice.refused_seeds == refused
+}
+
 test "a seed that's kept out isn't a miss, but takes its place in a fan-out" {
   rows: Rows = [("B", [:required("x", "X")])]
   expect after_seed(rows, ["B", "A"], 3).outline() == "H A, kept out B"
