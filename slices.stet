@@ -8,8 +8,8 @@ pub module
 import graph
 import ./components
 
-part choosing, floors, loading, ordering, rules
-part proofs/candidates, proofs/choosing, proofs/exclusions, proofs/floors, proofs/loading
+part bundles, choosing, floors, following, loading, ordering, rules, seeds
+part proofs/bundles, proofs/candidates, proofs/exclusions, proofs/floors, proofs/loading
 part proofs/ordering, proofs/reasons, proofs/seeds
 
 // A link from one record to others. Its name, such as a column's, is only handed back to you.

@@ -1,0 +1,175 @@
+// Finds a record's bundle: the record, all that it requires and all of its parts, and theirs in
+// turn.
+
+part of slices
+
+// What the neighbor function has said so far, even of records that were then left out.
+type LinkCache<Id: Key> = Map<Id, List<Link<Id>>>
+
+// The excluded records, and those that a search has found to lead to one. A later search stops at
+// any of these, so it doesn't have to find the way again.
+type Barred<Id: Key> = Set<Id>
+
+// How the search for a bundle ended. One that's `too_large` holds what was gathered, and may have
+// an excluded record further on.
+type Search<Id: Key> = found(Map<Id, Reason<Id>>) | too_large(Map<Id, Reason<Id>>) | kept_out
+
+// Returns a candidate and all that its required and parts links lead to, directly or not, apart
+// from what's in `records`. It gives up as soon as it knows of more than `room` of them, or of one
+// that's barred, so as to read no more than it must. The floors may show it the first of those
+// sooner. Nothing may change the order that it reads in, or it could read records that it needn't.
+fn find_bundle<Id: Key + Copy + Owned, E>(
+  candidate: Id,
+  take reason: Reason<Id>,
+  records: Records<Id>,
+  room: Int,
+  excluded: Set<Id>,  // Only the claims use these.
+  edit barred: Barred<Id>,
+  edit cache: LinkCache<Id>,
+  neighbors: fn(Id) -> List<Link<Id>> fails E,
+  floors: read Floors<Id>? = none,
+) -> Search<Id> fails E {
+  proved require not records.has(candidate) and not excluded.has(candidate)
+  proved require avoids(cache, excluded) and bars_truly(barred, excluded, cache)
+  proved require if floors is some(known) { floors_hold(known, records, cache) }
+  claim avoids(cache, excluded)
+  claim if succeeds { bars_truly(barred, excluded, cache) }
+  claim before read_links<Id>(asked) { not excluded.has(asked) }
+  claim if succeeds and result is :found(found) {
+    found.has(candidate) and found.size <= room and is_whole(found, records, cache)
+  }
+
+  claim if succeeds and is_true_cache(old cache, neighbors) { is_true_cache(cache, neighbors) }
+  claim keeps_entries(old cache, cache)
+
+  claim if succeeds and result is :found(found) | :too_large(found) {
+    is_explained(found, candidate, old reason, cache)
+  }
+
+  // It takes nothing needless, and only gives up on a candidate that can't fit or is kept out.
+  claim if succeeds and result is :found(found) | :too_large(found) {
+    are_needed(found, [candidate], cache) and every id, _ in found { not records.has(id) }
+  }
+
+  claim if succeeds and result is :too_large(_) { cannot_fit(candidate, records, room, cache) }
+  claim if succeeds and result is :kept_out { is_kept_out(candidate, excluded, cache) }
+
+  // The map is also the search's queue, since it keeps its entries in order.
+  var bundle = Map<Id, Reason<Id>>(), done: Size = 0, tally = Tally {}
+  bundle[candidate] = reason
+  while done < bundle.size <= room {
+    invariant keeps_entries(old cache, cache) and are_needed(bundle, [candidate], cache)
+    invariant avoids(bundle, excluded) and avoids(cache, excluded)
+    invariant bars_truly(barred, excluded, cache)
+    invariant if floors is some(known) { is_true_tally(tally, bundle, known) }
+    invariant bundle.size > room
+      or every i in 0..done { is_covered(bundle.key_at(i), bundle, records, cache) }
+
+    // Each record's reason names one that's ahead of it in the queue.
+    invariant is_explained(bundle, candidate, old reason, cache)
+
+    id = copy bundle.key_at(done)
+    spec cache_before = cache
+    spec bundle_before = bundle
+    read_links(id, edit cache, neighbors)
+    proof stay_needed(bundle_before, [candidate], cache_before, cache)
+    proof stay_barred(barred, excluded, cache_before, cache)
+    is_clear = grow_bundle(edit bundle, id, cache[id], records, room, barred)
+    proof stays_explained(bundle_before, bundle, done, cache_before, cache)
+    if not is_clear {
+      proof bringing_keeps_out(id, barred, excluded, cache)
+
+      // If the candidate itself has that link, it's as quick to find again as to remember.
+      if done > 0 { barred.extend(trail(bundle, done, cache)) }
+      return :kept_out
+    }
+
+    proof brought_are_needed(bundle_before, bundle, id, [candidate], cache)
+    proof if floors is some(known) { tally_stays(tally, bundle_before, bundle, known) }
+    if floors is some(known) and known.rule_out(bundle, edit tally, records, room) {
+      proof floors_stay(known, records, records, old cache, cache)
+      proof outgrown_cannot_fit(bundle, candidate, known, records, room, cache)
+      return :too_large(bundle)
+    }
+
+    done += 1
+  }
+
+  proof large_bundle_cannot_fit(bundle, candidate, records, room, cache)
+  if bundle.size <= room { :found(bundle) } else { :too_large(bundle) }
+}
+
+// This is the only call of the neighbor function.
+fn read_links<Id: Key + Copy + Owned, E>(
+  id: Id,
+  edit cache: LinkCache<Id>,
+  neighbors: fn(Id) -> List<Link<Id>> fails E,
+) fails E {
+  claim keeps_entries(old cache, cache)
+  claim if succeeds { cache.has(id) }
+  claim every other, _ in cache { other == id or (old cache).has(other) }
+  claim if succeeds and is_true_cache(old cache, neighbors) { is_true_cache(cache, neighbors) }
+
+  if not cache.has(id) { cache[id] = neighbors(id) }
+}
+
+// Adds one record's new requirements and parts, but stops once the bundle has outgrown its room.
+// Returns false if it comes to one that's barred.
+fn grow_bundle<Id: Key + Copy + Owned>(
+  edit bundle: Map<Id, Reason<Id>>,
+  id: Id,
+  links: [Link<Id>],
+  records: Records<Id>,
+  room: Int,
+  barred: Barred<Id>,
+) -> Bool {
+  claim keeps_keys(old bundle, bundle) and adds_brought(old bundle, bundle, id, links)
+  claim if result { bundle.size > room or are_met(links, bundle, records) }
+  claim result or brings_any(links, barred)
+  claim every other, _ in bundle {
+    (old bundle).has(other)
+      or (is_brought(other, links) and not records.has(other) and not barred.has(other))
+  }
+
+  for link in links {
+    match link {
+      :required(name, target) => if not records.has(target) and not bundle.has(target) {
+        if barred.has(target) { return false }
+        bundle[target] = :required(id, name)
+        if bundle.size > room { return true }
+      }
+      :parts(name, targets) => for target in targets {
+        if records.has(target) or bundle.has(target) { continue }
+        if barred.has(target) { return false }
+        bundle[target] = :part(id, name)
+        if bundle.size > room { return true }
+      }
+      :optional(_, _) | :one_to_many(_, _) => {}
+    }
+  }
+
+  true
+}
+
+// The record at this position, and each that brought the one before, back to the bundle's first.
+fn trail<Id: Key + Copy + Owned>(
+  bundle: Map<Id, Reason<Id>>,
+  at: Size,
+  cache: LinkCache<Id>,  // Only the claims use this.
+) -> List<Id> {
+  proved require at < bundle.size
+  proved require is_explained(bundle, bundle.key_at(0), bundle.value_at(0), cache)
+  claim every id in result { bundle.has(id) and is_needed(bundle.key_at(at), [id], cache) }
+
+  var ids: List<Id> = [bundle.key_at(at)], here = at
+  while here > 0 and bundle.value_at(here) is :required(from, _) | :part(from, _) {
+    invariant here < bundle.size and is_needed(bundle.key_at(at), [bundle.key_at(here)], cache)
+
+    proof reason_names_earlier(bundle, here, from, cache)
+    proof needs_follow_on(from, bundle.key_at(here), cache)
+    ids.push(from)
+    here = bundle.position(from) else panic("a record is brought by another of its bundle")
+  }
+
+  ids
+}

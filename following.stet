@@ -1,0 +1,386 @@
+// Follows optional and one-to-many links from what the seeds brought, and tries their targets.
+
+part of slices
+
+// An optional or one-to-many link to follow, with those of its targets that are within the limits.
+data Lead<Id> { reason: Reason<Id>, candidates: List<Id> }
+
+// Follows the optional and one-to-many links of each record in turn, including those that it
+// admits. That's a breadth-first search, so near records get the budget before far ones.
+// Returns the links that were given up.
+fn admit_neighbors<Id: Key + Copy + Owned, E>(
+  edit records: Records<Id>,
+  seeds: [Id],     // Only the claims use these.
+  left_out: [Id],  // The seeds that were refused or kept out.
+  budget: Size,
+  limits: Limits,
+  excluded: Set<Id>,
+  edit barred: Barred<Id>,
+  edit cache: LinkCache<Id>,
+  neighbors: fn(Id) -> List<Link<Id>> fails E,
+) -> List<GivenUpLink<Id>> fails E {
+  proved require records.size <= budget and is_complete(records) and is_cached(records, cache)
+  proved require has_true_reasons(records, seeds, limits)
+  proved require every seed in seeds { records.has(seed) or left_out.has(seed) }
+  proved require every id in left_out { is_misfit(id, records, budget, limits, excluded, cache) }
+  proved require avoids(cache, excluded) and bars_truly(barred, excluded, cache)
+  claim avoids(cache, excluded)
+  claim before read_links<Id>(asked) { not excluded.has(asked) }
+  claim before admit_candidate<Id>(candidate: tried) { not seeds.has(tried) }
+  claim if succeeds { has_true_reasons(records, seeds, limits) }
+  claim if succeeds {
+    is_cached(records, cache) and keeps_entries(old cache, cache)
+  }
+
+  claim if succeeds { records.size <= budget and is_complete(records) }
+  claim if succeeds {
+    every id, _ in old records { records.has(id) }
+  }
+
+  claim if succeeds and is_faithful(old records, old cache, neighbors) {
+    is_faithful(records, cache, neighbors)
+  }
+
+  claim if succeeds {
+    skips_only_misfits(records, result, budget, limits, excluded, cache)
+  }
+
+  claim if succeeds {
+    gives_up_only_after_misses(result, records, seeds, budget, limits, excluded, cache)
+  }
+
+  var passed_over = Set.of(left_out)  // They've had their try, so no link gives them another.
+  var given_up = List<GivenUpLink<Id>>(), floors = Floors<Id> {}, done: Size = 0
+  while done < records.size < budget {
+    invariant bars_truly(barred, excluded, cache) and floors_hold(floors, records, cache)
+    invariant are_tried(seeds, records, passed_over, excluded)
+    invariant has_true_reasons(records, seeds, limits)
+    invariant records.size == budget or every at in 0..done {
+      is_followed(
+        records.key_at(at),
+        records.value_at(at),
+        limits,
+        records,
+        passed_over,
+        excluded,
+        given_up,
+      )
+    }
+
+    // The slice only grows, so a candidate that was a misfit at its one try is still one.
+    invariant done <= records.size
+      and are_misfits(passed_over, records, budget, limits, excluded, cache)
+    invariant gives_up_only_after_misses(given_up, records, seeds, budget, limits, excluded, cache)
+
+    leads = leads_of(records.key_at(done), records.value_at(done), limits)
+    spec earlier = records
+    spec passed_over_earlier = passed_over
+    spec given_up_earlier = given_up
+    for at, lead in leads {
+      invariant records.size <= budget and is_complete(records)
+      invariant is_cached(records, cache)
+        and keeps_entries(old cache, cache)
+        and avoids(cache, excluded)
+      invariant if is_faithful(old records, old cache, neighbors) {
+        is_faithful(records, cache, neighbors)
+      }
+
+      invariant bars_truly(barred, excluded, cache) and floors_hold(floors, records, cache)
+      invariant are_tried(seeds, records, passed_over, excluded)
+      invariant has_true_reasons(records, seeds, limits)
+      invariant keeps_records(earlier, records) and passed_over.has_all(passed_over_earlier)
+      invariant given_up_earlier.is_prefix_of(given_up)
+      invariant gives_up_only_after_misses(
+        given_up, records, seeds, budget, limits, excluded, cache,
+      )
+      invariant are_misfits(passed_over, records, budget, limits, excluded, cache)
+      invariant records.size == budget
+        or every other in leads[..at] { is_spent(other, records, passed_over, excluded, given_up) }
+
+      spec records_before = records
+      spec cache_before = cache
+      stopped = follow(
+        edit records,
+        edit passed_over,
+        done,
+        lead,
+        seeds,
+        budget,
+        limits,
+        excluded,
+        edit barred,
+        edit floors,
+        edit cache,
+        neighbors,
+      )
+      proof stay_given_up(
+        given_up, records_before, records, seeds, budget, limits, excluded, cache_before, cache,
+      )
+      if stopped is some(link) { given_up.push(link) }
+    }
+
+    done += 1
+  }
+
+  given_up
+}
+
+// Tries those of one link's candidates that are new and not excluded, until the slice is full.
+// Returns the link if it's given up before then.
+fn follow<Id: Key + Copy + Owned, E>(
+  edit records: Records<Id>,
+  edit passed_over: Set<Id>,
+  source: Size,  // The position of the record that has the link.
+  lead: Lead<Id>,
+  seeds: [Id],  // Only the claims use these.
+  budget: Size,
+  limits: Limits,
+  excluded: Set<Id>,
+  edit barred: Barred<Id>,
+  edit floors: Floors<Id>,
+  edit cache: LinkCache<Id>,
+  neighbors: fn(Id) -> List<Link<Id>> fails E,
+) -> GivenUpLink<Id>? fails E {
+  proved require source < records.size <= budget and is_complete(records)
+  proved require is_cached(records, cache) and has_true_reasons(records, seeds, limits)
+  proved require is_true_lead(lead, records.key_at(source), records.value_at(source), limits)
+  proved require are_misfits(passed_over, records, budget, limits, excluded, cache)
+  proved require are_tried(seeds, records, passed_over, excluded)
+  proved require avoids(cache, excluded) and bars_truly(barred, excluded, cache)
+  proved require floors_hold(floors, records, cache)
+  claim avoids(cache, excluded)
+  claim if succeeds {
+    bars_truly(barred, excluded, cache) and floors_hold(floors, records, cache)
+  }
+
+  claim before read_links<Id>(asked) { not excluded.has(asked) }
+  claim before admit_candidate<Id>(candidate: tried) { not seeds.has(tried) }
+  claim if succeeds { records.size <= budget and is_complete(records) }
+  claim if succeeds {
+    is_cached(records, cache) and has_true_reasons(records, seeds, limits)
+  }
+
+  claim if succeeds {
+    are_misfits(passed_over, records, budget, limits, excluded, cache)
+  }
+
+  claim if succeeds {
+    keeps_records(old records, records) and keeps_entries(old cache, cache)
+  }
+
+  claim passed_over.has_all(old passed_over)
+  claim if succeeds and is_faithful(old records, old cache, neighbors) {
+    is_faithful(records, cache, neighbors)
+  }
+
+  // The link is returned just if it's left with a candidate to try, and room for one.
+  claim if succeeds and result is some(link) {
+    is_lead_of(lead, link)
+      and outlasts_patience(link, records, seeds, budget, limits, excluded, cache)
+  }
+
+  claim if succeeds {
+    (result is none)
+      == (records.size == budget or are_tried(lead.candidates, records, passed_over, excluded))
+  }
+
+  // No try starts once the misses have reached the patience, and no link is given up sooner.
+  claim before admit_candidate {
+    if lead.reason is :one_to_many(_, _) and limits.patience is some(patience) {
+      misses_in_a_row(admit_candidate.calls.map(call => call.result)) < patience
+    }
+  }
+
+  claim if succeeds and result is not none {
+    limits.patience is some(patience)
+      and misses_in_a_row(admit_candidate.calls.map(call => call.result)) == patience
+  }
+
+  distance = records.value_at(source).distance + 1
+  var misses: Size = 0
+  spec var missed: [Id] = []
+  for at, candidate in lead.candidates {
+    invariant records.size <= budget and is_complete(records)
+    invariant is_cached(records, cache)
+      and keeps_entries(old cache, cache)
+      and avoids(cache, excluded)
+    invariant if is_faithful(old records, old cache, neighbors) {
+      is_faithful(records, cache, neighbors)
+    }
+
+    invariant bars_truly(barred, excluded, cache) and floors_hold(floors, records, cache)
+    invariant has_true_reasons(records, seeds, limits)
+    invariant keeps_records(old records, records) and passed_over.has_all(old passed_over)
+    invariant are_misfits(passed_over, records, budget, limits, excluded, cache)
+    invariant are_tried(lead.candidates[..at], records, passed_over, excluded)
+    invariant misses == misses_in_a_row(admit_candidate.calls.map(call => call.result))
+    invariant missed.size == misses and has_no_repeats(missed)
+    invariant every id in missed {
+      lead.candidates.has(id) and passed_over.has(id) and not excluded.has(id) and not seeds.has(id)
+    }
+
+    invariant if lead.reason is :one_to_many(_, _) and limits.patience is some(patience) {
+      misses <= patience
+    }
+
+    if records.size == budget { break }
+    if records.has(candidate) or passed_over.has(candidate) or excluded.has(candidate) { continue }
+    if lead.reason is :one_to_many(from, name) and not is_under(misses, limits.patience) {
+      proof misses_outlast_patience(
+        missed, candidate, lead, source, records, seeds, budget, limits, excluded, cache,
+      )
+      return GivenUpLink { from, name }
+    }
+
+    spec records_before = records
+    spec cache_before = cache
+    is_admitted = admit_candidate(
+      edit records,
+      candidate,
+      lead.reason,
+      distance,
+      budget,
+      limits,
+      excluded,
+      edit barred,
+      edit floors,
+      edit cache,
+      neighbors,
+    )
+    proof reasons_stay_true(
+      records_before, records, source, candidate, lead.reason, distance, seeds, limits,
+    )
+    proof stay_misfits(records_before, records, budget, limits, excluded, cache_before, cache)
+    if is_admitted {
+      misses = 0
+      spec missed = []
+    } else {
+      passed_over.add(candidate)
+      misses += 1
+      spec missed = missed + [candidate]
+    }
+  }
+
+  none
+}
+
+// Admits a candidate with its bundle, unless that's too much or has an excluded record. Returns
+// whether it did.
+fn admit_candidate<Id: Key + Copy + Owned, E>(
+  edit records: Records<Id>,
+  candidate: Id,
+  reason: Reason<Id>,
+  distance: Size,
+  budget: Size,
+  limits: Limits,
+  excluded: Set<Id>,
+  edit barred: Barred<Id>,
+  edit floors: Floors<Id>,
+  edit cache: LinkCache<Id>,
+  neighbors: fn(Id) -> List<Link<Id>> fails E,
+) -> Bool fails E {
+  proved require records.size <= budget and is_complete(records) and is_cached(records, cache)
+  proved require not records.has(candidate) and not excluded.has(candidate)
+  proved require avoids(cache, excluded) and bars_truly(barred, excluded, cache)
+  proved require floors_hold(floors, records, cache)
+  claim avoids(cache, excluded)
+  claim if succeeds {
+    bars_truly(barred, excluded, cache) and floors_hold(floors, records, cache)
+  }
+
+  claim before read_links<Id>(asked) { not excluded.has(asked) }
+  claim if succeeds {
+    records.size <= budget and is_complete(records) and is_cached(records, cache)
+  }
+
+  claim keeps_records(old records, records) and keeps_entries(old cache, cache)
+  claim if succeeds { result == records.has(candidate) }
+  claim if succeeds {
+    if records.has(candidate) {
+      adds_bundle(old records, records, candidate, reason, distance)
+    } else {
+      identical(records, old records)
+        and is_misfit(candidate, records, budget, limits, excluded, cache)
+    }
+  }
+
+  claim if succeeds and is_faithful(old records, old cache, neighbors) {
+    is_faithful(records, cache, neighbors)
+  }
+
+  room = limits.largest_bundle(budget - records.size)
+  search = find_bundle(
+    candidate,
+    reason,
+    records,
+    room,
+    excluded,
+    edit barred,
+    edit cache,
+    neighbors,
+    floors,
+  )
+  proof floors_stay(floors, records, records, old cache, cache)
+  match search {
+    :found(bundle) => {
+      admit(edit records, bundle, distance, cache)
+      proof bundle_is_added(old records, records, bundle, candidate, reason, distance, cache)
+
+      // A floor counts the slice's own records too, so admitting more leaves it true.
+      proof floors_stay(floors, old records, records, cache, cache)
+      true
+    }
+    :too_large(gathered) => {
+      floors.learn(gathered, records, room, cache)
+      proof misfit_is_too_large(candidate, records, room, budget, limits, cache)
+      false
+    }
+    :kept_out => false
+  }
+}
+
+// A record's optional and one-to-many links, in order, cut down to their depth and fan-out.
+fn leads_of<Id: Key + Copy + Owned>(id: Id, record: Record<Id>, limits: Limits) -> List<Lead<Id>> {
+  claim every lead in result { is_true_lead(lead, id, record, limits) }
+  claim every target: Id {
+    every at in 0..record.links.size {
+      if reaches(record, at, target, limits) { has_lead(result, id, record.links[at], target) }
+    }
+  }
+
+  var leads = List<Lead<Id>>(), optional_rank: Size = 0
+  for at, link in record.links {
+    invariant optional_rank == optional_count(record.links[..at])
+
+    match link {
+      :required(_, _) | :parts(_, _) => {}
+      :optional(name, target) => {
+        if limits.optional.allows(record.distance, optional_rank) {
+          leads.push(Lead { reason: :optional(id, name), candidates: [target] })
+        }
+
+        optional_rank += 1
+      }
+      :one_to_many(name, targets) => if is_under(record.distance, limits.one_to_many.depth) {
+        candidates = targets.first_items(limits.one_to_many.fan_out else targets.size)
+        leads.push(Lead { reason: :one_to_many(id, name), candidates })
+      }
+    }
+  }
+
+  leads
+}
+
+// The most records that a candidate may add, itself included, when the budget has this much room.
+fn Limits.largest_bundle(self, room: Size) -> Size {
+  if @required is some(most) { min(room, most + 1) } else { room }
+}
+
+// Whether a record at this distance may follow a link that has `rank` others before it.
+fn Reach.allows(self, distance: Size, rank: Size) -> Bool {
+  is_under(distance, @depth) and is_under(rank, @fan_out)
+}
+
+fn is_under(count: Size, limit: Size?) -> Bool {
+  if limit is some(most) { count < most } else { true }
+}
