@@ -6,9 +6,36 @@ part of slices
 // What the neighbor function has said so far, even of records that were then left out.
 type LinkCache<Id: Key> = Map<Id, List<Link<Id>>>
 
-// The excluded records, and those that a search has found to lead to one. A later search stops at
-// any of these, so it doesn't have to find the way again.
-type Barred<Id: Key> = Set<Id>
+// Reads records for one call of `extract`, and remembers what it finds. The neighbor function can't
+// be stored, so it's passed to each method that may call it.
+type Reader<Id: Key + Copy + Owned> {
+  excluded: Set<Id>,
+  // The excluded records, and those that a search has found to lead to one. A later search stops at
+  // any of these, so it doesn't have to find the way again.
+  barred: Set<Id>,
+  cache: LinkCache<Id>,
+}
+  claim avoids(@cache, @excluded) and bars_truly(@barred, @excluded, @cache)
+  claim every method { keeps_entries(old @cache, @cache) }
+
+fn Reader.new(excluded: [Id]) -> Reader<Id> {
+  claim identical(result.excluded, Set.of(excluded)) and result.cache.is_empty()
+
+  ids = Set.of(excluded)
+  proof excluded_are_barred(ids, Map())
+  Reader { excluded: ids, barred: ids, cache: Map() }
+}
+
+// This is the only call of the neighbor function.
+fn Reader.read_links<Id, E>(edit self, id: Id, neighbors: fn(Id) -> List<Link<Id>> fails E)
+    fails E {
+  proved require not @excluded.has(id)
+  claim if succeeds { @cache.has(id) }
+  claim if succeeds and is_true_cache(old @cache, neighbors) { is_true_cache(@cache, neighbors) }
+
+  if not @cache.has(id) { @cache[id] = neighbors(id) }
+  proof stay_barred(@barred, @excluded, old @cache, @cache)
+}
 
 // How the search for a bundle ended. One that's `too_large` holds what was gathered, and may have
 // an excluded record further on.
@@ -18,99 +45,76 @@ type Search<Id: Key> = found(Map<Id, Reason<Id>>) | too_large(Map<Id, Reason<Id>
 // from what's in `records`. It gives up as soon as it knows of more than `room` of them, or of one
 // that's barred, so as to read no more than it must. The floors may show it the first of those
 // sooner. Nothing may change the order that it reads in, or it could read records that it needn't.
-fn find_bundle<Id: Key + Copy + Owned, E>(
+fn Reader.find_bundle<Id, E>(
+  edit self,
   candidate: Id,
   take reason: Reason<Id>,
   records: Records<Id>,
   room: Int,
-  excluded: Set<Id>,  // Only the claims use these.
-  edit barred: Barred<Id>,
-  edit cache: LinkCache<Id>,
   neighbors: fn(Id) -> List<Link<Id>> fails E,
   floors: read Floors<Id>? = none,
 ) -> Search<Id> fails E {
-  proved require not records.has(candidate) and not excluded.has(candidate)
-  proved require avoids(cache, excluded) and bars_truly(barred, excluded, cache)
-  proved require if floors is some(known) { floors_hold(known, records, cache) }
-  claim avoids(cache, excluded)
-  claim if succeeds { bars_truly(barred, excluded, cache) }
-  claim before read_links<Id>(asked) { not excluded.has(asked) }
+  proved require not records.has(candidate) and not @excluded.has(candidate)
+  proved require if floors is some(known) { floors_hold(known, records, @cache) }
   claim if succeeds and result is :found(found) {
-    found.has(candidate) and found.size <= room and is_whole(found, records, cache)
+    found.has(candidate) and found.size <= room and is_whole(found, records, @cache)
   }
 
-  claim if succeeds and is_true_cache(old cache, neighbors) { is_true_cache(cache, neighbors) }
-  claim keeps_entries(old cache, cache)
+  claim if succeeds and is_true_cache(old @cache, neighbors) { is_true_cache(@cache, neighbors) }
 
   claim if succeeds and result is :found(found) | :too_large(found) {
-    is_explained(found, candidate, old reason, cache)
+    is_explained(found, candidate, old reason, @cache)
   }
 
   // It takes nothing needless, and only gives up on a candidate that can't fit or is kept out.
   claim if succeeds and result is :found(found) | :too_large(found) {
-    are_needed(found, [candidate], cache) and every id, _ in found { not records.has(id) }
+    are_needed(found, [candidate], @cache) and every id, _ in found { not records.has(id) }
   }
 
-  claim if succeeds and result is :too_large(_) { cannot_fit(candidate, records, room, cache) }
-  claim if succeeds and result is :kept_out { is_kept_out(candidate, excluded, cache) }
+  claim if succeeds and result is :too_large(_) { cannot_fit(candidate, records, room, @cache) }
+  claim if succeeds and result is :kept_out { is_kept_out(candidate, @excluded, @cache) }
 
   // The map is also the search's queue, since it keeps its entries in order.
   var bundle = Map<Id, Reason<Id>>(), done: Size = 0, tally = Tally {}
   bundle[candidate] = reason
   while done < bundle.size <= room {
-    invariant keeps_entries(old cache, cache) and are_needed(bundle, [candidate], cache)
-    invariant avoids(bundle, excluded) and avoids(cache, excluded)
-    invariant bars_truly(barred, excluded, cache)
+    invariant keeps_entries(old @cache, @cache) and are_needed(bundle, [candidate], @cache)
+    invariant avoids(bundle, @excluded)
     invariant if floors is some(known) { is_true_tally(tally, bundle, known) }
     invariant bundle.size > room
-      or every i in 0..done { is_covered(bundle.key_at(i), bundle, records, cache) }
+      or every i in 0..done { is_covered(bundle.key_at(i), bundle, records, @cache) }
 
     // Each record's reason names one that's ahead of it in the queue.
-    invariant is_explained(bundle, candidate, old reason, cache)
+    invariant is_explained(bundle, candidate, old reason, @cache)
 
     id = copy bundle.key_at(done)
-    spec cache_before = cache
+    spec cache_before = @cache
     spec bundle_before = bundle
-    read_links(id, edit cache, neighbors)
-    proof stay_needed(bundle_before, [candidate], cache_before, cache)
-    proof stay_barred(barred, excluded, cache_before, cache)
-    is_clear = grow_bundle(edit bundle, id, cache[id], records, room, barred)
-    proof stays_explained(bundle_before, bundle, done, cache_before, cache)
+    @read_links(id, neighbors)
+    proof stay_needed(bundle_before, [candidate], cache_before, @cache)
+    is_clear = grow_bundle(edit bundle, id, @cache[id], records, room, @barred)
+    proof stays_explained(bundle_before, bundle, done, cache_before, @cache)
     if not is_clear {
-      proof bringing_keeps_out(id, barred, excluded, cache)
+      proof bringing_keeps_out(id, @barred, @excluded, @cache)
 
       // If the candidate itself has that link, it's as quick to find again as to remember.
-      if done > 0 { barred.extend(trail(bundle, done, cache)) }
+      if done > 0 { @barred.extend(trail(bundle, done, @cache)) }
       return :kept_out
     }
 
-    proof brought_are_needed(bundle_before, bundle, id, [candidate], cache)
+    proof brought_are_needed(bundle_before, bundle, id, [candidate], @cache)
     proof if floors is some(known) { tally_stays(tally, bundle_before, bundle, known) }
     if floors is some(known) and known.rule_out(bundle, edit tally, records, room) {
-      proof floors_stay(known, records, records, old cache, cache)
-      proof outgrown_cannot_fit(bundle, candidate, known, records, room, cache)
+      proof floors_stay(known, records, records, old @cache, @cache)
+      proof outgrown_cannot_fit(bundle, candidate, known, records, room, @cache)
       return :too_large(bundle)
     }
 
     done += 1
   }
 
-  proof large_bundle_cannot_fit(bundle, candidate, records, room, cache)
+  proof large_bundle_cannot_fit(bundle, candidate, records, room, @cache)
   if bundle.size <= room { :found(bundle) } else { :too_large(bundle) }
-}
-
-// This is the only call of the neighbor function.
-fn read_links<Id: Key + Copy + Owned, E>(
-  id: Id,
-  edit cache: LinkCache<Id>,
-  neighbors: fn(Id) -> List<Link<Id>> fails E,
-) fails E {
-  claim keeps_entries(old cache, cache)
-  claim if succeeds { cache.has(id) }
-  claim every other, _ in cache { other == id or (old cache).has(other) }
-  claim if succeeds and is_true_cache(old cache, neighbors) { is_true_cache(cache, neighbors) }
-
-  if not cache.has(id) { cache[id] = neighbors(id) }
 }
 
 // Adds one record's new requirements and parts, but stops once the bundle has outgrown its room.
@@ -121,7 +125,7 @@ fn grow_bundle<Id: Key + Copy + Owned>(
   links: [Link<Id>],
   records: Records<Id>,
   room: Int,
-  barred: Barred<Id>,
+  barred: Set<Id>,
 ) -> Bool {
   claim keeps_keys(old bundle, bundle) and adds_brought(old bundle, bundle, id, links)
   claim if result { bundle.size > room or are_met(links, bundle, records) }

@@ -14,22 +14,22 @@ fn admit_neighbors<Id: Key + Copy + Owned, E>(
   left_out: [Id],  // The seeds that were refused or kept out.
   budget: Size,
   limits: Limits,
-  excluded: Set<Id>,
-  edit barred: Barred<Id>,
-  edit cache: LinkCache<Id>,
+  edit reader: Reader<Id>,
   neighbors: fn(Id) -> List<Link<Id>> fails E,
 ) -> List<GivenUpLink<Id>> fails E {
-  proved require records.size <= budget and is_complete(records) and is_cached(records, cache)
+  proved require records.size <= budget
+    and is_complete(records)
+    and is_cached(records, reader.cache)
   proved require has_true_reasons(records, seeds, limits)
   proved require every seed in seeds { records.has(seed) or left_out.has(seed) }
-  proved require every id in left_out { is_misfit(id, records, budget, limits, excluded, cache) }
-  proved require avoids(cache, excluded) and bars_truly(barred, excluded, cache)
-  claim avoids(cache, excluded)
-  claim before read_links<Id>(asked) { not excluded.has(asked) }
+  proved require every id in left_out {
+    is_misfit(id, records, budget, limits, reader.excluded, reader.cache)
+  }
+
   claim before admit_candidate<Id>(candidate: tried) { not seeds.has(tried) }
   claim if succeeds { has_true_reasons(records, seeds, limits) }
   claim if succeeds {
-    is_cached(records, cache) and keeps_entries(old cache, cache)
+    is_cached(records, reader.cache) and keeps_entries(old reader.cache, reader.cache)
   }
 
   claim if succeeds { records.size <= budget and is_complete(records) }
@@ -37,23 +37,25 @@ fn admit_neighbors<Id: Key + Copy + Owned, E>(
     every id, _ in old records { records.has(id) }
   }
 
-  claim if succeeds and is_faithful(old records, old cache, neighbors) {
-    is_faithful(records, cache, neighbors)
+  claim if succeeds and is_faithful(old records, old reader.cache, neighbors) {
+    is_faithful(records, reader.cache, neighbors)
   }
 
   claim if succeeds {
-    skips_only_misfits(records, result, budget, limits, excluded, cache)
+    skips_only_misfits(records, result, budget, limits, reader.excluded, reader.cache)
   }
 
   claim if succeeds {
-    gives_up_only_after_misses(result, records, seeds, budget, limits, excluded, cache)
+    gives_up_only_after_misses(
+      result, records, seeds, budget, limits, reader.excluded, reader.cache,
+    )
   }
 
   var passed_over = Set.of(left_out)  // They've had their try, so no link gives them another.
   var given_up = List<GivenUpLink<Id>>(), floors = Floors<Id> {}, done: Size = 0
   while done < records.size < budget {
-    invariant bars_truly(barred, excluded, cache) and floors_hold(floors, records, cache)
-    invariant are_tried(seeds, records, passed_over, excluded)
+    invariant floors_hold(floors, records, reader.cache)
+    invariant are_tried(seeds, records, passed_over, reader.excluded)
     invariant has_true_reasons(records, seeds, limits)
     invariant records.size == budget or every at in 0..done {
       is_followed(
@@ -62,15 +64,17 @@ fn admit_neighbors<Id: Key + Copy + Owned, E>(
         limits,
         records,
         passed_over,
-        excluded,
+        reader.excluded,
         given_up,
       )
     }
 
     // The slice only grows, so a candidate that was a misfit at its one try is still one.
     invariant done <= records.size
-      and are_misfits(passed_over, records, budget, limits, excluded, cache)
-    invariant gives_up_only_after_misses(given_up, records, seeds, budget, limits, excluded, cache)
+      and are_misfits(passed_over, records, budget, limits, reader.excluded, reader.cache)
+    invariant gives_up_only_after_misses(
+      given_up, records, seeds, budget, limits, reader.excluded, reader.cache,
+    )
 
     leads = leads_of(records.key_at(done), records.value_at(done), limits)
     spec earlier = records
@@ -78,27 +82,26 @@ fn admit_neighbors<Id: Key + Copy + Owned, E>(
     spec given_up_earlier = given_up
     for at, lead in leads {
       invariant records.size <= budget and is_complete(records)
-      invariant is_cached(records, cache)
-        and keeps_entries(old cache, cache)
-        and avoids(cache, excluded)
-      invariant if is_faithful(old records, old cache, neighbors) {
-        is_faithful(records, cache, neighbors)
+      invariant is_cached(records, reader.cache) and keeps_entries(old reader.cache, reader.cache)
+      invariant if is_faithful(old records, old reader.cache, neighbors) {
+        is_faithful(records, reader.cache, neighbors)
       }
 
-      invariant bars_truly(barred, excluded, cache) and floors_hold(floors, records, cache)
-      invariant are_tried(seeds, records, passed_over, excluded)
+      invariant floors_hold(floors, records, reader.cache)
+      invariant are_tried(seeds, records, passed_over, reader.excluded)
       invariant has_true_reasons(records, seeds, limits)
       invariant keeps_records(earlier, records) and passed_over.has_all(passed_over_earlier)
       invariant given_up_earlier.is_prefix_of(given_up)
       invariant gives_up_only_after_misses(
-        given_up, records, seeds, budget, limits, excluded, cache,
+        given_up, records, seeds, budget, limits, reader.excluded, reader.cache,
       )
-      invariant are_misfits(passed_over, records, budget, limits, excluded, cache)
-      invariant records.size == budget
-        or every other in leads[..at] { is_spent(other, records, passed_over, excluded, given_up) }
+      invariant are_misfits(passed_over, records, budget, limits, reader.excluded, reader.cache)
+      invariant records.size == budget or every other in leads[..at] {
+        is_spent(other, records, passed_over, reader.excluded, given_up)
+      }
 
       spec records_before = records
-      spec cache_before = cache
+      spec cache_before = reader.cache
       stopped = follow(
         edit records,
         edit passed_over,
@@ -107,14 +110,13 @@ fn admit_neighbors<Id: Key + Copy + Owned, E>(
         seeds,
         budget,
         limits,
-        excluded,
-        edit barred,
         edit floors,
-        edit cache,
+        edit reader,
         neighbors,
       )
       proof stay_given_up(
-        given_up, records_before, records, seeds, budget, limits, excluded, cache_before, cache,
+        given_up, records_before, records, seeds, budget, limits, reader.excluded, cache_before,
+        reader.cache,
       )
       if stopped is some(link) { given_up.push(link) }
     }
@@ -135,53 +137,47 @@ fn follow<Id: Key + Copy + Owned, E>(
   seeds: [Id],  // Only the claims use these.
   budget: Size,
   limits: Limits,
-  excluded: Set<Id>,
-  edit barred: Barred<Id>,
   edit floors: Floors<Id>,
-  edit cache: LinkCache<Id>,
+  edit reader: Reader<Id>,
   neighbors: fn(Id) -> List<Link<Id>> fails E,
 ) -> GivenUpLink<Id>? fails E {
   proved require source < records.size <= budget and is_complete(records)
-  proved require is_cached(records, cache) and has_true_reasons(records, seeds, limits)
+  proved require is_cached(records, reader.cache) and has_true_reasons(records, seeds, limits)
   proved require is_true_lead(lead, records.key_at(source), records.value_at(source), limits)
-  proved require are_misfits(passed_over, records, budget, limits, excluded, cache)
-  proved require are_tried(seeds, records, passed_over, excluded)
-  proved require avoids(cache, excluded) and bars_truly(barred, excluded, cache)
-  proved require floors_hold(floors, records, cache)
-  claim avoids(cache, excluded)
-  claim if succeeds {
-    bars_truly(barred, excluded, cache) and floors_hold(floors, records, cache)
-  }
+  proved require are_misfits(passed_over, records, budget, limits, reader.excluded, reader.cache)
+  proved require are_tried(seeds, records, passed_over, reader.excluded)
+  proved require floors_hold(floors, records, reader.cache)
+  claim if succeeds { floors_hold(floors, records, reader.cache) }
 
-  claim before read_links<Id>(asked) { not excluded.has(asked) }
   claim before admit_candidate<Id>(candidate: tried) { not seeds.has(tried) }
   claim if succeeds { records.size <= budget and is_complete(records) }
   claim if succeeds {
-    is_cached(records, cache) and has_true_reasons(records, seeds, limits)
+    is_cached(records, reader.cache) and has_true_reasons(records, seeds, limits)
   }
 
   claim if succeeds {
-    are_misfits(passed_over, records, budget, limits, excluded, cache)
+    are_misfits(passed_over, records, budget, limits, reader.excluded, reader.cache)
   }
 
   claim if succeeds {
-    keeps_records(old records, records) and keeps_entries(old cache, cache)
+    keeps_records(old records, records) and keeps_entries(old reader.cache, reader.cache)
   }
 
   claim passed_over.has_all(old passed_over)
-  claim if succeeds and is_faithful(old records, old cache, neighbors) {
-    is_faithful(records, cache, neighbors)
+  claim if succeeds and is_faithful(old records, old reader.cache, neighbors) {
+    is_faithful(records, reader.cache, neighbors)
   }
 
   // The link is returned just if it's left with a candidate to try, and room for one.
   claim if succeeds and result is some(link) {
     is_lead_of(lead, link)
-      and outlasts_patience(link, records, seeds, budget, limits, excluded, cache)
+      and outlasts_patience(link, records, seeds, budget, limits, reader.excluded, reader.cache)
   }
 
   claim if succeeds {
     (result is none)
-      == (records.size == budget or are_tried(lead.candidates, records, passed_over, excluded))
+      == (records.size == budget
+        or are_tried(lead.candidates, records, passed_over, reader.excluded))
   }
 
   // No try starts once the misses have reached the patience, and no link is given up sooner.
@@ -201,22 +197,23 @@ fn follow<Id: Key + Copy + Owned, E>(
   spec var missed: [Id] = []
   for at, candidate in lead.candidates {
     invariant records.size <= budget and is_complete(records)
-    invariant is_cached(records, cache)
-      and keeps_entries(old cache, cache)
-      and avoids(cache, excluded)
-    invariant if is_faithful(old records, old cache, neighbors) {
-      is_faithful(records, cache, neighbors)
+    invariant is_cached(records, reader.cache) and keeps_entries(old reader.cache, reader.cache)
+    invariant if is_faithful(old records, old reader.cache, neighbors) {
+      is_faithful(records, reader.cache, neighbors)
     }
 
-    invariant bars_truly(barred, excluded, cache) and floors_hold(floors, records, cache)
+    invariant floors_hold(floors, records, reader.cache)
     invariant has_true_reasons(records, seeds, limits)
     invariant keeps_records(old records, records) and passed_over.has_all(old passed_over)
-    invariant are_misfits(passed_over, records, budget, limits, excluded, cache)
-    invariant are_tried(lead.candidates[..at], records, passed_over, excluded)
+    invariant are_misfits(passed_over, records, budget, limits, reader.excluded, reader.cache)
+    invariant are_tried(lead.candidates[..at], records, passed_over, reader.excluded)
     invariant misses == misses_in_a_row(admit_candidate.calls.map(call => call.result))
     invariant missed.size == misses and has_no_repeats(missed)
     invariant every id in missed {
-      lead.candidates.has(id) and passed_over.has(id) and not excluded.has(id) and not seeds.has(id)
+      lead.candidates.has(id)
+        and passed_over.has(id)
+        and not reader.excluded.has(id)
+        and not seeds.has(id)
     }
 
     invariant if lead.reason is :one_to_many(_, _) and limits.patience is some(patience) {
@@ -224,16 +221,20 @@ fn follow<Id: Key + Copy + Owned, E>(
     }
 
     if records.size == budget { break }
-    if records.has(candidate) or passed_over.has(candidate) or excluded.has(candidate) { continue }
+    if records.has(candidate) or passed_over.has(candidate) or reader.excluded.has(candidate) {
+      continue
+    }
+
     if lead.reason is :one_to_many(from, name) and not is_under(misses, limits.patience) {
       proof misses_outlast_patience(
-        missed, candidate, lead, source, records, seeds, budget, limits, excluded, cache,
+        missed, candidate, lead, source, records, seeds, budget, limits, reader.excluded,
+        reader.cache,
       )
       return GivenUpLink { from, name }
     }
 
     spec records_before = records
-    spec cache_before = cache
+    spec cache_before = reader.cache
     is_admitted = admit_candidate(
       edit records,
       candidate,
@@ -241,16 +242,16 @@ fn follow<Id: Key + Copy + Owned, E>(
       distance,
       budget,
       limits,
-      excluded,
-      edit barred,
       edit floors,
-      edit cache,
+      edit reader,
       neighbors,
     )
     proof reasons_stay_true(
       records_before, records, source, candidate, lead.reason, distance, seeds, limits,
     )
-    proof stay_misfits(records_before, records, budget, limits, excluded, cache_before, cache)
+    proof stay_misfits(
+      records_before, records, budget, limits, reader.excluded, cache_before, reader.cache,
+    )
     if is_admitted {
       misses = 0
       spec missed = []
@@ -273,66 +274,51 @@ fn admit_candidate<Id: Key + Copy + Owned, E>(
   distance: Size,
   budget: Size,
   limits: Limits,
-  excluded: Set<Id>,
-  edit barred: Barred<Id>,
   edit floors: Floors<Id>,
-  edit cache: LinkCache<Id>,
+  edit reader: Reader<Id>,
   neighbors: fn(Id) -> List<Link<Id>> fails E,
 ) -> Bool fails E {
-  proved require records.size <= budget and is_complete(records) and is_cached(records, cache)
-  proved require not records.has(candidate) and not excluded.has(candidate)
-  proved require avoids(cache, excluded) and bars_truly(barred, excluded, cache)
-  proved require floors_hold(floors, records, cache)
-  claim avoids(cache, excluded)
+  proved require records.size <= budget
+    and is_complete(records)
+    and is_cached(records, reader.cache)
+  proved require not records.has(candidate) and not reader.excluded.has(candidate)
+  proved require floors_hold(floors, records, reader.cache)
+  claim if succeeds { floors_hold(floors, records, reader.cache) }
+
   claim if succeeds {
-    bars_truly(barred, excluded, cache) and floors_hold(floors, records, cache)
+    records.size <= budget and is_complete(records) and is_cached(records, reader.cache)
   }
 
-  claim before read_links<Id>(asked) { not excluded.has(asked) }
-  claim if succeeds {
-    records.size <= budget and is_complete(records) and is_cached(records, cache)
-  }
-
-  claim keeps_records(old records, records) and keeps_entries(old cache, cache)
+  claim keeps_records(old records, records) and keeps_entries(old reader.cache, reader.cache)
   claim if succeeds { result == records.has(candidate) }
   claim if succeeds {
     if records.has(candidate) {
       adds_bundle(old records, records, candidate, reason, distance)
     } else {
       identical(records, old records)
-        and is_misfit(candidate, records, budget, limits, excluded, cache)
+        and is_misfit(candidate, records, budget, limits, reader.excluded, reader.cache)
     }
   }
 
-  claim if succeeds and is_faithful(old records, old cache, neighbors) {
-    is_faithful(records, cache, neighbors)
+  claim if succeeds and is_faithful(old records, old reader.cache, neighbors) {
+    is_faithful(records, reader.cache, neighbors)
   }
 
   room = limits.largest_bundle(budget - records.size)
-  search = find_bundle(
-    candidate,
-    reason,
-    records,
-    room,
-    excluded,
-    edit barred,
-    edit cache,
-    neighbors,
-    floors,
-  )
-  proof floors_stay(floors, records, records, old cache, cache)
+  search = reader.find_bundle(candidate, reason, records, room, neighbors, floors)
+  proof floors_stay(floors, records, records, old reader.cache, reader.cache)
   match search {
     :found(bundle) => {
-      admit(edit records, bundle, distance, cache)
-      proof bundle_is_added(old records, records, bundle, candidate, reason, distance, cache)
+      admit(edit records, bundle, distance, reader.cache)
+      proof bundle_is_added(old records, records, bundle, candidate, reason, distance, reader.cache)
 
       // A floor counts the slice's own records too, so admitting more leaves it true.
-      proof floors_stay(floors, old records, records, cache, cache)
+      proof floors_stay(floors, old records, records, reader.cache, reader.cache)
       true
     }
     :too_large(gathered) => {
-      floors.learn(gathered, records, room, cache)
-      proof misfit_is_too_large(candidate, records, room, budget, limits, cache)
+      floors.learn(gathered, records, room, reader.cache)
+      proof misfit_is_too_large(candidate, records, room, budget, limits, reader.cache)
       false
     }
     :kept_out => false

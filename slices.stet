@@ -157,7 +157,7 @@ pub fn extract<Id: Key + Copy + Owned, E>(
   }
 
   // Only `read_links` calls the neighbor function.
-  claim before read_links<Id>(id) { not excluded.has(id) }
+  claim before Reader<Id>.read_links(_, id) { not excluded.has(id) }
 
   // Only a try by `admit_candidate` can be a miss, so no seed uses up a link's patience.
   claim before admit_candidate<Id>(candidate: id) { not seeds.has(id) }
@@ -216,12 +216,9 @@ pub fn extract<Id: Key + Copy + Owned, E>(
     }
   }
 
-  excluded_set = Set.of(excluded)
-  var records = Map<Id, Record<Id>>(), cache = Map<Id, List<Link<Id>>>(), barred = copy excluded_set
-  proof excluded_are_barred(excluded_set, cache)
-  (refused_seeds, kept_out_seeds) =
-    admit_seeds(edit records, seeds, budget, excluded_set, edit barred, edit cache, neighbors)
-  spec read_for_seeds = cache
+  var records = Map<Id, Record<Id>>(), reader = Reader<Id>.new(excluded)
+  (refused_seeds, kept_out_seeds) = admit_seeds(edit records, seeds, budget, edit reader, neighbors)
+  spec read_for_seeds = reader.cache
   left_out = refused_seeds.keys() + kept_out_seeds
   proof refused_are_too_large(
     refused_seeds,
@@ -229,27 +226,18 @@ pub fn extract<Id: Key + Copy + Owned, E>(
     records,
     budget,
     limits,
-    cache,
+    reader.cache,
   )
-  given_up_links = admit_neighbors(
-    edit records,
-    seeds,
-    left_out,
-    budget,
-    limits,
-    excluded_set,
-    edit barred,
-    edit cache,
-    neighbors,
-  )
-  proof kept_out_stay_out(kept_out_seeds, records, excluded_set, read_for_seeds, cache)
+  given_up_links =
+    admit_neighbors(edit records, seeds, left_out, budget, limits, edit reader, neighbors)
+  proof kept_out_stay_out(kept_out_seeds, records, reader.excluded, read_for_seeds, reader.cache)
   proof refused_seeds_stay_out(
     refused_seeds,
     eligible(seeds, kept_out_seeds),
     records,
     budget,
     read_for_seeds,
-    cache,
+    reader.cache,
   )
 
   loading_order = plan_loading(records)

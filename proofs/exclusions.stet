@@ -4,7 +4,7 @@ part of slices
 
 // Every excluded record is barred, and every barred one is kept out.
 spec fn bars_truly<Id: Key + Copy>(
-  barred: Barred<Id>,
+  barred: Set<Id>,
   excluded: Set<Id>,
   cache: LinkCache<Id>,
 ) -> Bool {
@@ -19,7 +19,7 @@ spec fn brings_any<Id: Key>(links: [Link<Id>], ids: Set<Id>) -> Bool {
 
 proof fn bringing_keeps_out<Id: Key + Copy>(
   id: Id,
-  barred: Barred<Id>,
+  barred: Set<Id>,
   excluded: Set<Id>,
   cache: LinkCache<Id>,
 ) {
@@ -43,7 +43,7 @@ proof fn excluded_are_barred<Id: Key + Copy>(excluded: Set<Id>, cache: LinkCache
 }
 
 proof fn stay_barred<Id: Key + Copy>(
-  barred: Barred<Id>,
+  barred: Set<Id>,
   excluded: Set<Id>,
   before: LinkCache<Id>,
   after: LinkCache<Id>,
