@@ -3,6 +3,10 @@
 
 part of slices
 
+// A bundle, or as much of one as has been gathered, with the reason for each record. Its first is
+// the record whose bundle it is, and it leaves out those that are already in the slice.
+type Bundle<Id: Key> = Map<Id, Reason<Id>>
+
 // What the neighbor function has said so far, even of records that were then left out.
 type LinkCache<Id: Key> = Map<Id, List<Link<Id>>>
 
@@ -31,7 +35,7 @@ fn Reader.read_links<Id, E>(edit self, id: Id, neighbors: fn(Id) -> List<Link<Id
     fails E {
   proved require not @excluded.has(id)
   claim if succeeds { @cache.has(id) }
-  claim if succeeds and is_true_cache(old @cache, neighbors) { is_true_cache(@cache, neighbors) }
+  claim if succeeds { reads_truly(old @cache, @cache, neighbors) }
 
   if not @cache.has(id) { @cache[id] = neighbors(id) }
   proof stay_barred(@barred, @excluded, old @cache, @cache)
@@ -39,7 +43,7 @@ fn Reader.read_links<Id, E>(edit self, id: Id, neighbors: fn(Id) -> List<Link<Id
 
 // How the search for a bundle ended. One that's `too_large` holds what was gathered, and may have
 // an excluded record further on.
-type Search<Id: Key> = found(Map<Id, Reason<Id>>) | too_large(Map<Id, Reason<Id>>) | kept_out
+type Search<Id: Key> = found(Bundle<Id>) | too_large(Bundle<Id>) | kept_out
 
 // Returns a candidate and all that its required and parts links lead to, directly or not, apart
 // from what's in `records`. It gives up as soon as it knows of more than `room` of them, or of one
@@ -56,11 +60,12 @@ fn Reader.find_bundle<Id, E>(
 ) -> Search<Id> fails E {
   proved require not records.has(candidate) and not @excluded.has(candidate)
   proved require if floors is some(known) { floors_hold(known, records, @cache) }
+  claim before Reader<Id>.read_links(_, asked) { not (old @excluded).has(asked) }
   claim if succeeds and result is :found(found) {
     found.has(candidate) and found.size <= room and is_whole(found, records, @cache)
   }
 
-  claim if succeeds and is_true_cache(old @cache, neighbors) { is_true_cache(@cache, neighbors) }
+  claim if succeeds { reads_truly(old @cache, @cache, neighbors) }
 
   claim if succeeds and result is :found(found) | :too_large(found) {
     is_explained(found, candidate, old reason, @cache)
@@ -75,7 +80,7 @@ fn Reader.find_bundle<Id, E>(
   claim if succeeds and result is :kept_out { is_kept_out(candidate, @excluded, @cache) }
 
   // The map is also the search's queue, since it keeps its entries in order.
-  var bundle = Map<Id, Reason<Id>>(), done: Size = 0, tally = Tally {}
+  var bundle = Bundle<Id>(), done: Size = 0, tally = Tally {}
   bundle[candidate] = reason
   while done < bundle.size <= room {
     invariant keeps_entries(old @cache, @cache) and are_needed(bundle, [candidate], @cache)
@@ -120,7 +125,7 @@ fn Reader.find_bundle<Id, E>(
 // Adds one record's new requirements and parts, but stops once the bundle has outgrown its room.
 // Returns false if it comes to one that's barred.
 fn grow_bundle<Id: Key + Copy + Owned>(
-  edit bundle: Map<Id, Reason<Id>>,
+  edit bundle: Bundle<Id>,
   id: Id,
   links: [Link<Id>],
   records: Records<Id>,
@@ -157,7 +162,7 @@ fn grow_bundle<Id: Key + Copy + Owned>(
 
 // The record at this position, and each that brought the one before, back to the bundle's first.
 fn trail<Id: Key + Copy + Owned>(
-  bundle: Map<Id, Reason<Id>>,
+  bundle: Bundle<Id>,
   at: Size,
   cache: LinkCache<Id>,  // Only the claims use this.
 ) -> List<Id> {

@@ -29,7 +29,7 @@ type Tally { looked_up: Size = 0, highest_floor: Size = 0, checked: Size = 0, un
 // over the same records at each call.
 fn Floors.rule_out<Id: Key + Copy + Owned>(
   self,
-  bundle: Map<Id, Reason<Id>>,
+  bundle: Bundle<Id>,
   edit tally: Tally,
   records: Records<Id>,
   room: Int,
@@ -61,7 +61,7 @@ fn Floors.rule_out<Id: Key + Copy + Owned>(
 // Learns from as much of a bundle as was gathered before it proved too large. It reads nothing.
 fn Floors.learn<Id: Key + Copy + Owned>(
   edit self,
-  bundle: Map<Id, Reason<Id>>,
+  bundle: Bundle<Id>,
   records: Records<Id>,
   room: Size,
   cache: LinkCache<Id>,
@@ -96,7 +96,7 @@ fn Floors.learn<Id: Key + Copy + Owned>(
 // Gives a bundle's highest floor to the records that led to it, so later searches stop sooner.
 fn Floors.share_highest<Id: Key + Copy + Owned>(
   edit self,
-  bundle: Map<Id, Reason<Id>>,
+  bundle: Bundle<Id>,
   records: Records<Id>,  // Only the claims use this.
   cache: LinkCache<Id>,
 ) {
@@ -118,11 +118,11 @@ fn known_bundle<Id: Key + Copy + Owned>(
   records: Records<Id>,
   room: Size,
   cache: LinkCache<Id>,
-) -> Map<Id, Reason<Id>> {
+) -> Bundle<Id> {
   proved require not records.has(start)
   claim are_needed(result, [start], cache) and every id, _ in result { not records.has(id) }
 
-  var bundle = Map<Id, Reason<Id>>(), done: Size = 0
+  var bundle = Bundle<Id>(), done: Size = 0
   bundle[start] = :seed
   while done < bundle.size <= room {
     spec before = bundle

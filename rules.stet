@@ -425,7 +425,11 @@ spec fn are_targets<Id: Key + Copy>(
   }
 }
 
-// How many of the latest tries admitted nothing.
+// How many of the latest tries through one link admitted nothing.
+spec fn latest_misses() -> Int {
+  misses_in_a_row(Chooser.admit_candidate.calls.map(call => call.result))
+}
+
 spec fn misses_in_a_row(outcomes: [Bool?]) -> Int {
   last = outcomes.last() else return 0
   if last == true { 0 } else { misses_in_a_row(outcomes[..outcomes.size - 1]) + 1 }

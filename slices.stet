@@ -160,7 +160,7 @@ pub fn extract<Id: Key + Copy + Owned, E>(
   claim before Reader<Id>.read_links(_, id) { not excluded.has(id) }
 
   // Only a try by `admit_candidate` can be a miss, so no seed uses up a link's patience.
-  claim before admit_candidate<Id>(candidate: id) { not seeds.has(id) }
+  claim before Chooser<Id>.admit_candidate(_, id) { not seeds.has(id) }
 
   claim if succeeds {
     every seed in seeds {
@@ -216,29 +216,15 @@ pub fn extract<Id: Key + Copy + Owned, E>(
     }
   }
 
-  var records = Map<Id, Record<Id>>(), reader = Reader<Id>.new(excluded)
-  (refused_seeds, kept_out_seeds) = admit_seeds(edit records, seeds, budget, edit reader, neighbors)
-  spec read_for_seeds = reader.cache
-  left_out = refused_seeds.keys() + kept_out_seeds
-  proof refused_are_too_large(
-    refused_seeds,
-    eligible(seeds, kept_out_seeds),
-    records,
-    budget,
-    limits,
-    reader.cache,
-  )
-  given_up_links =
-    admit_neighbors(edit records, seeds, left_out, budget, limits, edit reader, neighbors)
-  proof kept_out_stay_out(kept_out_seeds, records, reader.excluded, read_for_seeds, reader.cache)
-  proof refused_seeds_stay_out(
-    refused_seeds,
-    eligible(seeds, kept_out_seeds),
-    records,
-    budget,
-    read_for_seeds,
-    reader.cache,
-  )
+  var chooser = Chooser<Id> { seeds, budget, limits, reader: Reader.new(excluded) }
+  (refused_seeds, kept_out_seeds) = chooser.admit_seeds(neighbors)
+  spec read_for_seeds = chooser.reader.cache
+  given_up_links = chooser.admit_neighbors(neighbors)
+  spec others = eligible(seeds, kept_out_seeds)
+  spec cache = chooser.reader.cache
+  records = take chooser.records
+  proof kept_out_stay_out(kept_out_seeds, records, Set.of(excluded), read_for_seeds, cache)
+  proof refused_seeds_stay_out(refused_seeds, others, records, budget, read_for_seeds, cache)
 
   loading_order = plan_loading(records)
   dropped_links = dropped_links_of(records)

@@ -3,29 +3,21 @@
 part of slices
 
 // The requirements and parts of a bundle's records are all in the bundle or in `records`.
-spec fn is_whole<Id: Key>(
-  bundle: Map<Id, Reason<Id>>,
-  records: Records<Id>,
-  cache: LinkCache<Id>,
-) -> Bool {
+spec fn is_whole<Id: Key>(bundle: Bundle<Id>, records: Records<Id>, cache: LinkCache<Id>) -> Bool {
   every id, _ in bundle { is_covered(id, bundle, records, cache) }
 }
 
 // A record's links have been read, and its requirements and parts are in the bundle or `records`.
 spec fn is_covered<Id: Key>(
   id: Id,
-  bundle: Map<Id, Reason<Id>>,
+  bundle: Bundle<Id>,
   records: Records<Id>,
   cache: LinkCache<Id>,
 ) -> Bool {
   cache.has(id) and are_met(cache[id], bundle, records)
 }
 
-spec fn are_met<Id: Key>(
-  links: [Link<Id>],
-  bundle: Map<Id, Reason<Id>>,
-  records: Records<Id>,
-) -> Bool {
+spec fn are_met<Id: Key>(links: [Link<Id>], bundle: Bundle<Id>, records: Records<Id>) -> Bool {
   every link in links {
     match link {
       :required(_, target) => records.has(target) or bundle.has(target)
@@ -40,20 +32,20 @@ spec fn is_brought<Id: Key>(id: Id, links: [Link<Id>]) -> Bool {
   is_required(id, links) or any link in links { link is :parts(_, targets) and targets.has(id) }
 }
 
-// Every link that's been kept is as the neighbor function gave it.
-spec fn is_faithful<Id: Key, E>(
-  records: Records<Id>,
-  cache: LinkCache<Id>,
+// If every link that had been kept was as the neighbor function gave it, that's still so.
+spec fn reads_truly<Id: Key, E>(
+  before: LinkCache<Id>,
+  after: LinkCache<Id>,
   neighbors: fn(Id) -> List<Link<Id>> fails E,
 ) -> Bool {
-  has_true_links(records, neighbors) and is_true_cache(cache, neighbors)
+  if is_true_cache(before, neighbors) { is_true_cache(after, neighbors) } else { true }
 }
 
 spec fn keeps_entries<Id: Key>(before: LinkCache<Id>, after: LinkCache<Id>) -> Bool {
   every id, links in before { after.has(id) and after[id] == links }
 }
 
-spec fn keeps_keys<Id: Key>(before: Map<Id, Reason<Id>>, after: Map<Id, Reason<Id>>) -> Bool {
+spec fn keeps_keys<Id: Key>(before: Bundle<Id>, after: Bundle<Id>) -> Bool {
   before.size <= after.size
     and (every id, _ in before { after.has(id) })
     and every at in 0..before.size { after.key_at(at) == before.key_at(at) }
@@ -105,8 +97,8 @@ proof fn brought_is_needed<Id: Key>(from: Id, id: Id, cache: LinkCache<Id>) {
 }
 
 proof fn brought_are_needed<Id: Key>(
-  before: Map<Id, Reason<Id>>,
-  after: Map<Id, Reason<Id>>,
+  before: Bundle<Id>,
+  after: Bundle<Id>,
   id: Id,
   starts: [Id],
   cache: LinkCache<Id>,
@@ -117,7 +109,7 @@ proof fn brought_are_needed<Id: Key>(
 }
 
 proof fn large_bundle_cannot_fit<Id: Key + Copy>(
-  bundle: Map<Id, Reason<Id>>,
+  bundle: Bundle<Id>,
   candidate: Id,
   records: Records<Id>,
   room: Int,

@@ -2,53 +2,74 @@
 
 part of slices
 
-spec fn are_misfits<Id: Key + Copy>(
-  ids: Set<Id>,
-  records: Records<Id>,
-  budget: Int,
-  limits: Limits,
-  excluded: Set<Id>,
-  cache: LinkCache<Id>,
-) -> Bool {
-  every id in ids { is_misfit(id, records, budget, limits, excluded, cache) }
+// What holds between one try and the next, once the seeds have had theirs. The slice only grows, so
+// a record that was a misfit at its one try is still one.
+spec fn Chooser.is_sound(self) -> Bool {
+  has_true_reasons(@records, @seeds, @limits)
+    and @need_no_try(@seeds)
+    and (every id in @passed_over { @has_misfit(id) })
+    and floors_hold(@floors, @records, @reader.cache)
 }
 
-// The record's candidates have each been admitted or passed over, unless they're excluded.
-spec fn is_followed<Id: Key>(
-  from: Id,
-  record: Record<Id>,
-  limits: Limits,
-  records: Records<Id>,
-  passed_over: Set<Id>,
-  excluded: Set<Id>,
-  given_up: [GivenUpLink<Id>],
-) -> Bool {
-  every id: Id {
-    if is_candidate(id, from, record, given_up, limits) {
-      records.has(id) or passed_over.has(id) or excluded.has(id)
+// The settings are the same, and nothing that was admitted, passed over or read has been lost.
+spec fn Chooser.has_grown_from(self, before: Chooser<Id>) -> Bool {
+  @budget == before.budget
+    and @limits == before.limits
+    and @seeds == before.seeds
+    and identical(@reader.excluded, before.reader.excluded)
+    and keeps_records(before.records, @records)
+    and keeps_entries(before.reader.cache, @reader.cache)
+    and @passed_over.has_all(before.passed_over)
+}
+
+spec fn Chooser.has_misfit(self, id: Id) -> Bool {
+  is_misfit(id, @records, @budget, @limits, @reader.excluded, @reader.cache)
+}
+
+spec fn Chooser.has_outlasted(self, link: GivenUpLink<Id>) -> Bool {
+  outlasts_patience(link, @records, @seeds, @budget, @limits, @reader.excluded, @reader.cache)
+}
+
+spec fn Chooser.have_outlasted(self, given_up: [GivenUpLink<Id>]) -> Bool {
+  every link in given_up { @has_outlasted(link) }
+}
+
+// Each of these is in the slice, or has been passed over, or is excluded and so never gets a try.
+spec fn Chooser.need_no_try(self, ids: [Id]) -> Bool {
+  every id in ids {
+    @records.has(id) or @passed_over.has(id) or @reader.excluded.has(id)
+  }
+}
+
+// No candidate of the record at this position still needs a try.
+spec fn Chooser.has_followed(self, at: Int, given_up: [GivenUpLink<Id>]) -> Bool {
+  0 <= at < @records.size and every id: Id {
+    if is_candidate(id, @records.key_at(at), @records.value_at(at), given_up, @limits) {
+      @records.has(id) or @passed_over.has(id) or @reader.excluded.has(id)
     }
   }
 }
 
-// The lead's link has been given up, or else each of its candidates has had its try or is excluded.
-spec fn is_spent<Id: Key>(
-  lead: Lead<Id>,
-  records: Records<Id>,
-  passed_over: Set<Id>,
-  excluded: Set<Id>,
-  given_up: [GivenUpLink<Id>],
-) -> Bool {
-  are_tried(lead.candidates, records, passed_over, excluded)
-    or any link in given_up { is_lead_of(lead, link) }
+// The lead's link has been given up, or else none of its candidates still needs a try.
+spec fn Chooser.has_spent(self, lead: Lead<Id>, given_up: [GivenUpLink<Id>]) -> Bool {
+  @need_no_try(lead.candidates) or any link in given_up { is_lead_of(lead, link) }
 }
 
-spec fn are_tried<Id: Key>(
-  ids: [Id],
-  records: Records<Id>,
-  passed_over: Set<Id>,
-  excluded: Set<Id>,
-) -> Bool {
-  every id in ids { records.has(id) or passed_over.has(id) or excluded.has(id) }
+// The reason would be true of the candidate, and names the record at the position `source`.
+spec fn Chooser.leads_to(self, source: Size, candidate: Id, reason: Reason<Id>) -> Bool {
+  if source >= @records.size { return false }
+  record = @records.value_at(source)
+  explains(@records.key_at(source), record, candidate, reason, record.distance + 1, @limits)
+}
+
+// These are different candidates of the lead, which were tried through a link and passed over.
+spec fn Chooser.are_misses(self, ids: [Id], lead: Lead<Id>) -> Bool {
+  has_no_repeats(ids) and every id in ids {
+    lead.candidates.has(id)
+      and @passed_over.has(id)
+      and not @reader.excluded.has(id)
+      and not @seeds.has(id)
+  }
 }
 
 spec fn is_lead_of<Id: Key>(lead: Lead<Id>, link: GivenUpLink<Id>) -> Bool {
@@ -96,12 +117,13 @@ proof fn misfit_is_too_large<Id: Key + Copy>(
   limits: Limits,
   cache: LinkCache<Id>,
 ) {
-  require cannot_fit(id, records, room, cache)
   require room == budget - records.size or (limits.required is some(most) and room == most + 1)
-  claim is_too_large(id, records, budget, limits, cache)
+  claim if cannot_fit(id, records, room, cache) { is_too_large(id, records, budget, limits, cache) }
 
   prove every ids: List<Id> {
-    if has_all(ids, records.keys() + [id]) and is_closed(ids, cache) {
+    if cannot_fit(id, records, room, cache)
+        and has_all(ids, records.keys() + [id])
+        and is_closed(ids, cache) {
       ids.size > records.size + room
     }
   } by {
@@ -124,72 +146,83 @@ proof fn refused_are_too_large<Id: Key + Copy>(
   }
 }
 
-proof fn stay_misfits<Id: Key + Copy>(
-  before: Records<Id>,
-  after: Records<Id>,
-  budget: Int,
-  limits: Limits,
-  excluded: Set<Id>,
-  cache_before: LinkCache<Id>,
-  cache_after: LinkCache<Id>,
-) {
-  require keeps_records(before, after), keeps_entries(cache_before, cache_after)
+proof fn stay_misfits<Id: Key + Copy + Owned>(before: Chooser<Id>, after: Chooser<Id>) {
+  require after.has_grown_from(before)
   claim every id: Id {
-    if is_misfit(id, before, budget, limits, excluded, cache_before) {
-      is_misfit(id, after, budget, limits, excluded, cache_after)
-    }
+    if before.has_misfit(id) { after.has_misfit(id) }
   } by {
-    still_need_more(before.keys() + [id], after.keys() + [id], cache_before, cache_after)
-    still_need_more([id], [id], cache_before, cache_after)
-    stay_kept_out(excluded, cache_before, cache_after)
+    still_need_more(
+      before.records.keys() + [id],
+      after.records.keys() + [id],
+      before.reader.cache,
+      after.reader.cache,
+    )
+    still_need_more([id], [id], before.reader.cache, after.reader.cache)
+    stay_kept_out(after.reader.excluded, before.reader.cache, after.reader.cache)
   }
 }
 
-proof fn stay_given_up<Id: Key + Copy>(
-  given_up: [GivenUpLink<Id>],
-  before: Records<Id>,
-  after: Records<Id>,
-  seeds: [Id],
-  budget: Int,
-  limits: Limits,
-  excluded: Set<Id>,
-  cache_before: LinkCache<Id>,
-  cache_after: LinkCache<Id>,
+// The candidate has come in with its bundle, and nothing else has been added.
+proof fn admission_is_sound<Id: Key + Copy + Owned>(
+  before: Chooser<Id>,
+  after: Chooser<Id>,
+  bundle: Bundle<Id>,
+  candidate: Id,
+  source: Size,
+  reason: Reason<Id>,
 ) {
-  require keeps_records(before, after), keeps_entries(cache_before, cache_after)
-  require gives_up_only_after_misses(
-    given_up, before, seeds, budget, limits, excluded, cache_before,
-  )
-  claim gives_up_only_after_misses(given_up, after, seeds, budget, limits, excluded, cache_after)
+  require before.is_sound(), before.leads_to(source, candidate, reason)
 
-  stay_misfits(before, after, budget, limits, excluded, cache_before, cache_after)
+  spec distance = before.records.value_at(source).distance + 1
+
+  require after.has_grown_from(before), after.records.size == before.records.size + bundle.size
+  require identical(after.passed_over, before.passed_over), identical(after.floors, before.floors)
+  require is_explained(bundle, candidate, reason, after.reader.cache)
+  require ends_with(after.records, before.records.size, bundle, distance)
+
+  claim after.is_sound()
+
+  cache = after.reader.cache
+  bundle_is_added(before.records, after.records, bundle, candidate, reason, distance, cache)
+  reasons_stay_true(
+    before.records, after.records, source, candidate, reason, distance, after.seeds, after.limits,
+  )
+  stay_misfits(before, after)
+
+  // A floor counts the slice's own records too, so admitting more leaves it true.
+  floors_stay(after.floors, before.records, after.records, before.reader.cache, cache)
+}
+
+proof fn stay_given_up<Id: Key + Copy + Owned>(
+  given_up: [GivenUpLink<Id>],
+  before: Chooser<Id>,
+  after: Chooser<Id>,
+) {
+  require after.has_grown_from(before), before.have_outlasted(given_up)
+  claim after.have_outlasted(given_up)
+
+  stay_misfits(before, after)
 }
 
 // The latest misses and the next candidate are the records that `outlasts_patience` asks for.
-proof fn misses_outlast_patience<Id: Key + Copy>(
+proof fn misses_outlast_patience<Id: Key + Copy + Owned>(
   misses: [Id],
   next: Id,
   lead: Lead<Id>,
   source: Size,
-  records: Records<Id>,
-  seeds: [Id],
-  budget: Int,
-  limits: Limits,
-  excluded: Set<Id>,
-  cache: LinkCache<Id>,
+  chooser: Chooser<Id>,
 ) {
-  require source < records.size
-  require is_true_lead(lead, records.key_at(source), records.value_at(source), limits)
-  require limits.patience is some(patience) and misses.size == patience
-  require has_no_repeats(misses), not misses.has(next)
-  require not excluded.has(next), every id in misses { not excluded.has(id) }
-  require not seeds.has(next), every id in misses { not seeds.has(id) }
-  require has_all(lead.candidates, misses), lead.candidates.has(next)
-  require every id in misses { is_misfit(id, records, budget, limits, excluded, cache) }
+  require chooser.is_sound(), source < chooser.records.size
+  require is_true_lead(
+    lead,
+    chooser.records.key_at(source),
+    chooser.records.value_at(source),
+    chooser.limits,
+  )
+  require chooser.limits.patience is some(patience) and misses.size == patience
+  require chooser.are_misses(misses, lead), lead.candidates.has(next), chooser.needs_try(next)
   claim every link: GivenUpLink<Id> {
-    if is_lead_of(lead, link) {
-      outlasts_patience(link, records, seeds, budget, limits, excluded, cache)
-    }
+    if is_lead_of(lead, link) { chooser.has_outlasted(link) }
   } by {
     // They're no more than the candidates, so they fit in a List.
     pigeonhole(misses + [next], id => id, lead.candidates)

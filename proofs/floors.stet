@@ -42,7 +42,7 @@ spec fn is_basis<Id: Key + Copy>(
 
 spec fn is_true_tally<Id: Key + Copy>(
   tally: Tally,
-  bundle: Map<Id, Reason<Id>>,
+  bundle: Bundle<Id>,
   floors: Floors<Id>,
 ) -> Bool {
   opaque
@@ -52,7 +52,7 @@ spec fn is_true_tally<Id: Key + Copy>(
     and tally.uncounted == uncounted(bundle.keys()[..tally.checked], floors)
 }
 
-spec fn is_floor_in<Id: Key>(floor: Int, bundle: Map<Id, Reason<Id>>, floors: Floors<Id>) -> Bool {
+spec fn is_floor_in<Id: Key>(floor: Int, bundle: Bundle<Id>, floors: Floors<Id>) -> Bool {
   floor == 0 or any id, _ in bundle { floors.by_record.has(id) and floors.by_record[id] == floor }
 }
 
@@ -62,7 +62,7 @@ spec fn uncounted<Id: Key>(ids: [Id], floors: Floors<Id>) -> Int {
 
 // One record's floor, and the bundle's records that no floor counts, are too many for the room.
 spec fn outgrows<Id: Key + Copy>(
-  bundle: Map<Id, Reason<Id>>,
+  bundle: Bundle<Id>,
   floors: Floors<Id>,
   records: Records<Id>,
   room: Int,
@@ -76,8 +76,8 @@ spec fn outgrows<Id: Key + Copy>(
 
 proof fn tally_stays<Id: Key + Copy>(
   tally: Tally,
-  before: Map<Id, Reason<Id>>,
-  after: Map<Id, Reason<Id>>,
+  before: Bundle<Id>,
+  after: Bundle<Id>,
   floors: Floors<Id>,
 ) {
   require is_true_tally(tally, before, floors), keeps_keys(before, after)
@@ -124,7 +124,7 @@ proof fn floor_is_shared<Id: Key + Copy>(
 
 proof fn floor_is_found<Id: Key + Copy>(
   id: Id,
-  known: Map<Id, Reason<Id>>,
+  known: Bundle<Id>,
   before: Floors<Id>,
   after: Floors<Id>,
   records: Records<Id>,
@@ -148,7 +148,7 @@ proof fn floor_is_found<Id: Key + Copy>(
 }
 
 proof fn outgrown_cannot_fit<Id: Key + Copy>(
-  bundle: Map<Id, Reason<Id>>,
+  bundle: Bundle<Id>,
   candidate: Id,
   floors: Floors<Id>,
   records: Records<Id>,

@@ -13,7 +13,7 @@ spec fn is_brought_by<Id: Key>(id: Id, reason: Reason<Id>, source: Id, links: [L
 
 // The bundle starts with its candidate, and each other record is brought by an earlier one.
 spec fn is_explained<Id: Key + Copy>(
-  bundle: Map<Id, Reason<Id>>,
+  bundle: Bundle<Id>,
   candidate: Id,
   reason: Reason<Id>,
   cache: LinkCache<Id>,
@@ -32,8 +32,8 @@ spec fn is_explained<Id: Key + Copy>(
 
 // The bundle has only gained records that these links bring.
 spec fn adds_brought<Id: Key + Copy>(
-  before: Map<Id, Reason<Id>>,
-  after: Map<Id, Reason<Id>>,
+  before: Bundle<Id>,
+  after: Bundle<Id>,
   id: Id,
   links: [Link<Id>],
 ) -> Bool {
@@ -48,7 +48,7 @@ spec fn adds_brought<Id: Key + Copy>(
 spec fn ends_with<Id: Key + Copy>(
   records: Records<Id>,
   start: Size,
-  bundle: Map<Id, Reason<Id>>,
+  bundle: Bundle<Id>,
   distance: Int,
 ) -> Bool {
   records.size <= start + bundle.size and every at in start..records.size {
@@ -116,7 +116,7 @@ spec fn are_seeded<Id: Key + Copy>(records: Records<Id>, seeds: [Id]) -> Bool {
 }
 
 proof fn reason_names_earlier<Id: Key + Copy>(
-  bundle: Map<Id, Reason<Id>>,
+  bundle: Bundle<Id>,
   at: Size,
   from: Id,
   cache: LinkCache<Id>,
@@ -127,8 +127,8 @@ proof fn reason_names_earlier<Id: Key + Copy>(
 }
 
 proof fn stays_explained<Id: Key + Copy>(
-  before: Map<Id, Reason<Id>>,
-  after: Map<Id, Reason<Id>>,
+  before: Bundle<Id>,
+  after: Bundle<Id>,
   done: Size,
   cache_before: LinkCache<Id>,
   cache: LinkCache<Id>,
@@ -143,7 +143,7 @@ proof fn stays_explained<Id: Key + Copy>(
 proof fn bundle_is_added<Id: Key + Copy>(
   before: Records<Id>,
   after: Records<Id>,
-  bundle: Map<Id, Reason<Id>>,
+  bundle: Bundle<Id>,
   candidate: Id,
   reason: Reason<Id>,
   distance: Int,

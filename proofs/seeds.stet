@@ -48,7 +48,7 @@ spec fn falls_short<Id: Key + Copy>(
 }
 
 proof fn whole_bundle_is_closure<Id: Key + Copy>(
-  bundle: Map<Id, Reason<Id>>,
+  bundle: Bundle<Id>,
   seed: Id,
   cache: LinkCache<Id>,
 ) {
