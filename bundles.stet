@@ -41,14 +41,20 @@ fn Reader.read_links<Id, E>(edit self, id: Id, neighbors: fn(Id) -> List<Link<Id
   proof stay_barred(@barred, @excluded, old @cache, @cache)
 }
 
-// How the search for a bundle ended. One that's `too_large` holds what was gathered, and may have
-// an excluded record further on.
-type Search<Id: Key> = found(Bundle<Id>) | too_large(Bundle<Id>) | kept_out
+// How the search for a bundle ended. One that's too large comes with what had been gathered, and
+// may have an excluded record further on.
+type Search<Id: Key> =
+  | found(Bundle<Id>)
+  // It's too large: more records were gathered than there's room for.
+  | overflowed(Bundle<Id>)
+  // It's too large: what was gathered still fits, but a floor shows that the rest wouldn't.
+  | ruled_out(Bundle<Id>)
+  // It has an excluded record.
+  | kept_out
 
-// Returns a candidate and all that its required and parts links lead to, directly or not, apart
-// from what's in `records`. It gives up as soon as it knows of more than `room` of them, or of one
-// that's barred, so as to read no more than it must. The floors may show it the first of those
-// sooner. Nothing may change the order that it reads in, or it could read records that it needn't.
+// Gathers a candidate's bundle, apart from what's in `records`. It stops as soon as it knows of
+// more than `room` records, or of one that's barred, so as to read no more than it must. Nothing
+// may change the order that it reads in, or it could read records that it needn't.
 fn Reader.find_bundle<Id, E>(
   edit self,
   candidate: Id,
@@ -61,23 +67,23 @@ fn Reader.find_bundle<Id, E>(
   proved require not records.has(candidate) and not @excluded.has(candidate)
   proved require if floors is some(known) { floors_hold(known, records, @cache) }
   claim before Reader<Id>.read_links(_, asked) { not (old @excluded).has(asked) }
-  claim if succeeds and result is :found(found) {
-    found.has(candidate) and found.size <= room and is_whole(found, records, @cache)
-  }
-
   claim if succeeds { reads_truly(old @cache, @cache, neighbors) }
 
-  claim if succeeds and result is :found(found) | :too_large(found) {
+  // It takes nothing needless, and each record's reason is true.
+  claim if succeeds and result is :found(found) | :overflowed(found) | :ruled_out(found) {
     is_explained(found, candidate, old reason, @cache)
+      and are_needed(found, [candidate], @cache)
+      and every id, _ in found { not records.has(id) }
   }
 
-  // It takes nothing needless, and only gives up on a candidate that can't fit or is kept out.
-  claim if succeeds and result is :found(found) | :too_large(found) {
-    are_needed(found, [candidate], @cache) and every id, _ in found { not records.has(id) }
+  claim if succeeds {
+    match result {
+      :found(found) =>
+        found.has(candidate) and found.size <= room and is_whole(found, records, @cache)
+      :overflowed(_) | :ruled_out(_) => cannot_fit(candidate, records, room, @cache)
+      :kept_out => is_kept_out(candidate, @excluded, @cache)
+    }
   }
-
-  claim if succeeds and result is :too_large(_) { cannot_fit(candidate, records, room, @cache) }
-  claim if succeeds and result is :kept_out { is_kept_out(candidate, @excluded, @cache) }
 
   // The map is also the search's queue, since it keeps its entries in order.
   var bundle = Bundle<Id>(), done: Size = 0, tally = Tally {}
@@ -103,23 +109,25 @@ fn Reader.find_bundle<Id, E>(
       proof bringing_keeps_out(id, @barred, @excluded, @cache)
 
       // If the candidate itself has that link, it's as quick to find again as to remember.
-      if done > 0 { @barred.extend(trail(bundle, done, @cache)) }
+      if done > 0 { @barred.extend(trail(bundle, done, proof_only(@cache))) }
       return :kept_out
     }
 
     proof brought_are_needed(bundle_before, bundle, id, [candidate], @cache)
     proof if floors is some(known) { tally_stays(tally, bundle_before, bundle, known) }
-    if floors is some(known) and known.rule_out(bundle, edit tally, records, room) {
+    if floors is some(known)
+        and bundle.size <= room
+        and known.rule_out(bundle, edit tally, records, room) {
       proof floors_stay(known, records, records, old @cache, @cache)
       proof outgrown_cannot_fit(bundle, candidate, known, records, room, @cache)
-      return :too_large(bundle)
+      return :ruled_out(bundle)
     }
 
     done += 1
   }
 
   proof large_bundle_cannot_fit(bundle, candidate, records, room, @cache)
-  if bundle.size <= room { :found(bundle) } else { :too_large(bundle) }
+  if bundle.size <= room { :found(bundle) } else { :overflowed(bundle) }
 }
 
 // Adds one record's new requirements and parts, but stops once the bundle has outgrown its room.
@@ -164,7 +172,7 @@ fn grow_bundle<Id: Key + Copy + Owned>(
 fn trail<Id: Key + Copy + Owned>(
   bundle: Bundle<Id>,
   at: Size,
-  cache: LinkCache<Id>,  // Only the claims use this.
+  cache: ProofOnly<LinkCache<Id>>,
 ) -> List<Id> {
   proved require at < bundle.size
   proved require is_explained(bundle, bundle.key_at(0), bundle.value_at(0), cache)

@@ -1,24 +1,44 @@
-// Remembers which records are large, so that candidates that share one needn't each search it.
+// Floors, which spare candidates from each searching the same large record.
 //
-// It isn't enough to list those that are too large. A search stops when the candidate's bundle
-// outgrows the room, and may read no further, so the record that it shares might just fit alone.
+// A record's floor is a size that the slice would reach, at least, if that record came in. It stays
+// true as the slice grows. A search that comes to the record adds those of its own records that no
+// floor has counted, and stops if that's too many for its room.
+//
+// Say that the slice is H alone, and the budget is 14. H leads to the orders A1 to A40, and then to
+// the list L. Each order requires L, which has 12 parts, so an order needs one place too many.
+// 1. The search for A1 overflows. It's studied: A1, L and the last part become suspects.
+// 2. A2 to A16 overflow too, and are only counted.
+// 3. A17's overflow is studied, and L is a suspect again. By the links that have been read, its
+//    bundle is 13 records, so with H its floor is 14.
+// 4. The search for A18 stops as soon as it comes to L, since 14 and A18 itself make 15. So do
+//    those for the other orders.
+// 5. L gets in when its own turn comes, since 14 is within the budget. That's why a floor is a
+//    number, and not just a mark that a record is too large.
+//
+// A floor only cuts short a search that would have overflowed, so it never changes the slice.
 
 part of slices
 
-// A record's floor is a size that the slice would reach, at least, if that record came in. It stays
-// true as the slice grows.
 type Floors<Id: Key> {
   by_record: Map<Id, Size> = Map(),
   // Every record outside the slice that a floor has counted. Any other comes on top of a floor.
   counted: Set<Id> = Set(),
-  // How many searches have outgrown their room, and what led the studied ones to their last record.
+  // How many searches have overflowed, apart from those with a small room.
   overflows: Size = 0,
+  // The records that led a studied search to the one that made it overflow.
   suspects: Set<Id> = Set(),
 }
 
+// The next two numbers are rough trade-offs, and nothing depends on their exact values. Changing
+// one leaves every slice the same, but can change which calls of the neighbor function are spared.
+
 // Studying a search costs about as much as the search did, and is wasted if nothing large is
-// shared. So only one in this many is studied, and none that's quick to repeat.
+// shared. Studying every overflow would about double the time then, while studying one in 64 finds
+// floors so late that test/proportion.stet takes about twice as long.
 const overflows_per_study = 16
+
+// Nothing is learned from a search with no more room than this. It gathers so few records that a
+// floor would save at most about half of its time, and looking for one isn't free.
 const small_room = 8
 
 // What the floors say of a bundle so far: the highest floor of its first `looked_up` records, and
@@ -58,31 +78,39 @@ fn Floors.rule_out<Id: Key + Copy + Owned>(
   tally.highest_floor + tally.uncounted - records.size > room
 }
 
-// Learns from as much of a bundle as was gathered before it proved too large. It reads nothing.
-fn Floors.learn<Id: Key + Copy + Owned>(
+// Counts a search that overflowed, and studies it if its turn has come.
+fn Floors.note_overflow<Id: Key + Copy + Owned>(
   edit self,
-  bundle: Bundle<Id>,
+  gathered: Bundle<Id>,
   records: Records<Id>,
   room: Size,
   cache: LinkCache<Id>,
 ) {
-  proved require floors_hold(self, records, cache)
-  proved require bundle.size > 0
-    and is_explained(bundle, bundle.key_at(0), bundle.value_at(0), cache)
-  proved require every id, _ in bundle { not records.has(id) }
+  proved require floors_hold(self, records, cache) and is_gathered(gathered, records, cache)
   claim floors_hold(self, records, cache)
 
   if room <= small_room { return }
-  if bundle.size <= room {
-    @share_highest(bundle, records, cache)
-    return
-  }
 
+  // It takes two studies to find a floor: one to suspect a record, and one to meet it again. So
+  // it's the first overflow of each 16 that's studied, which can find one at the 17th. Studying the
+  // last would take until the 32nd.
+  if @overflows % overflows_per_study == 0 { @study(gathered, records, room, cache) }
   @overflows += 1
-  if @overflows % overflows_per_study != 1 { return }
+}
+
+// Gives a floor to the shared record that's to blame for an overflow, if any. It reads nothing.
+fn Floors.study<Id: Key + Copy + Owned>(
+  edit self,
+  gathered: Bundle<Id>,
+  records: Records<Id>,
+  room: Size,
+  cache: LinkCache<Id>,
+) {
+  proved require floors_hold(self, records, cache) and is_gathered(gathered, records, cache)
+  claim floors_hold(self, records, cache)
 
   // Of the records that have led to an overflow before, the nearest to the candidate brings most.
-  ids = trail(bundle, bundle.size - 1, cache)
+  ids = trail(gathered, gathered.size - 1, proof_only(cache))
   if ids.last_where(id => @suspects.has(id)) is some(shared) {
     known = known_bundle(shared, records, room, cache)
     @by_record[shared] = records.size + known.size
@@ -93,22 +121,23 @@ fn Floors.learn<Id: Key + Copy + Owned>(
   @suspects.extend(ids)
 }
 
-// Gives a bundle's highest floor to the records that led to it, so later searches stop sooner.
+// After a search is ruled out, gives its highest floor to the records that led to it. They'd bring
+// all that the floor counts, so later searches can stop at them.
 fn Floors.share_highest<Id: Key + Copy + Owned>(
   edit self,
-  bundle: Bundle<Id>,
-  records: Records<Id>,  // Only the claims use this.
-  cache: LinkCache<Id>,
+  gathered: Bundle<Id>,
+  room: Size,
+  records: ProofOnly<Records<Id>>,
+  cache: ProofOnly<LinkCache<Id>>,
 ) {
-  proved require floors_hold(self, records, cache)
-  proved require bundle.size > 0
-    and is_explained(bundle, bundle.key_at(0), bundle.value_at(0), cache)
+  proved require floors_hold(self, records, cache) and is_gathered(gathered, records, cache)
   claim floors_hold(self, records, cache)
 
-  at = bundle.keys().find_max_by(id => @by_record.get(id) else 0) else return
-  floor = @by_record.get(bundle.key_at(at)) else return
-  proof floor_is_shared(bundle.key_at(at), floor, @counted, records, cache)
-  for id in trail(bundle, at, cache) { @by_record[id] = floor }
+  if room <= small_room { return }
+  at = gathered.keys().find_max_by(id => @by_record.get(id) else 0) else return
+  floor = @by_record.get(gathered.key_at(at)) else return
+  proof floor_is_shared(gathered.key_at(at), floor, @counted, records, cache)
+  for id in trail(gathered, at, cache) { @by_record[id] = floor }
 }
 
 // As much of a record's bundle as the links that have been read show, apart from what's in
@@ -122,13 +151,16 @@ fn known_bundle<Id: Key + Copy + Owned>(
   proved require not records.has(start)
   claim are_needed(result, [start], cache) and every id, _ in result { not records.has(id) }
 
+  // Only the ids are wanted. But `grow_bundle` keeps a reason for each, so the first needs one too,
+  // and any will do. Nothing is barred, since a barred record would take up room like any other.
+  nothing_barred = Set<Id>()
   var bundle = Bundle<Id>(), done: Size = 0
   bundle[start] = :seed
   while done < bundle.size <= room {
     spec before = bundle
     id = copy bundle.key_at(done)
     if cache.get(id) is some(links) {
-      _ = grow_bundle(edit bundle, id, links, records, room, Set())
+      _ = grow_bundle(edit bundle, id, links, records, room, nothing_barred)
       proof brought_are_needed(before, bundle, id, [start], cache)
     }
 

@@ -137,7 +137,9 @@ fn Chooser.admit_candidate<Id, E>(
       proof admission_is_sound(old self, self, bundle, candidate, source, reason)
       return true
     }
-    :too_large(gathered) => @floors.learn(gathered, @records, room, @reader.cache)
+    :overflowed(gathered) => @floors.note_overflow(gathered, @records, room, @reader.cache)
+    :ruled_out(gathered) =>
+      @floors.share_highest(gathered, room, proof_only(@records), proof_only(@reader.cache))
     :kept_out => {}
   }
 

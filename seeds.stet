@@ -109,7 +109,7 @@ fn Chooser.admit_seed<Id, E>(
       proof bundle_is_added(old @records, @records, bundle, seed, Reason<Id>.seed, 0, @reader.cache)
       :admitted
     }
-    :too_large(_) => @reader.measure_shortfall(seed, @records, room, neighbors)
+    :overflowed(_) | :ruled_out(_) => @reader.measure_shortfall(seed, @records, room, neighbors)
     :kept_out => :kept_out
   }
 }
@@ -135,7 +135,7 @@ fn Reader.measure_shortfall<Id, E>(
 
   whole = match @find_bundle(seed, :seed, Map(), Int.max_value(), neighbors) {
     :found(found) => found
-    :too_large(_) => panic("no bundle can outgrow the largest Int")
+    :overflowed(_) | :ruled_out(_) => panic("no bundle can outgrow the largest Int")
     :kept_out => return :kept_out
   }
 

@@ -324,3 +324,17 @@ test "a link from a record to itself is a loop too" {
   expect steps(slice_of([("a", [:required("root", "a")])], ["a"], 1)) == "[a]"
   expect steps(slice_of([("a", [:optional("boss", "a")])], ["a"], 1)) == "a-boss a+boss"
 }
+
+test "floors are found as in the example at the top of floors.stet" {
+  orders = List.filled_by(40, at => "A{at + 1}")
+  var rows: Rows = orders.map(id => (id, [:required("list", "L")]))
+  rows.push(("L", [:parts("prices", List.filled_by(12, at => "Y{at + 1}"))]))
+  rows.push(("H", [:one_to_many("all", orders + ["L"])]))
+
+  seeds: List<Text> = ["H"]
+  var chooser = Chooser<Text> { seeds, budget: 14, limits: Limits {}, reader: Reader.new([]) }
+  _ = chooser.admit_seeds(id => links_in(rows, id))
+  _ = chooser.admit_neighbors(id => links_in(rows, id))
+  expect chooser.floors.overflows == 17 and chooser.floors.by_record["L"] == 14
+  expect chooser.records.has("L") and chooser.records.size == 14
+}

@@ -40,6 +40,17 @@ spec fn is_basis<Id: Key + Copy>(
   }
 }
 
+// A search has gathered these records, none of which is in the slice, and their reasons are true.
+spec fn is_gathered<Id: Key + Copy>(
+  bundle: Bundle<Id>,
+  records: Records<Id>,
+  cache: LinkCache<Id>,
+) -> Bool {
+  bundle.size > 0
+    and is_explained(bundle, bundle.key_at(0), bundle.value_at(0), cache)
+    and every id, _ in bundle { not records.has(id) }
+}
+
 spec fn is_true_tally<Id: Key + Copy>(
   tally: Tally,
   bundle: Bundle<Id>,
