@@ -1,9 +1,10 @@
 // Leaving records out should take about as long as admitting them would. This tries each way of
 // putting together a large core, many records that lead into it, and a reason for it to stay out.
+// timing.stet says where a new shape belongs.
 
 import random
-import slices { Limits, Link, Slice }
-import tasks
+import slices { Limits, Link }
+import ./timing { require_equal, timed }
 
 // The number of records that are tried. The core has three times as many.
 const size = 10_000
@@ -82,33 +83,32 @@ fn shape_of(core: Core, entries: Entries, bridge: Bridge) -> Shape {
 }
 
 // Record -1 has an optional link to each record that's tried.
-fn Shape.slice(self, call: Call) -> Slice<Int> {
-  slices.extract(
-    call.seeds,
-    call.budget,
-    id => {
-      if id < 0 { @tried.map(target => :optional("tried", target)) } else { @database[id] }
-    },
-    Limits { required: call.required },
-    call.excluded,
-  )
+fn Shape.links_of(self, id: Int) -> List<Link<Int>> {
+  if id < 0 { @tried.map(target => :optional("tried", target)) } else { @database[id] }
 }
 
 // How long it may take to leave the records out, by how long it takes to admit them. Searching the
 // core again for each of them would take hundreds of times as long.
 fn Shape.time_limit(self) -> Duration {
-  start = Clock.monotonic()
-  slice = @slice(Call {})
-  if not slice.dropped_links.is_empty() { panic("a record that fits was left out") }
-  (Clock.monotonic() - start) * 20 + 500ms
+  call = Call {}
+  found = timed("{@name}: admitted", call.seeds, call.budget, id => @links_of(id))
+  require_equal("the records left out", found.slice.dropped_links.size, 0)
+  found.elapsed * 20 + 500ms
 }
 
-fn Shape.check_left_out(self, why: Str, call: Call, limit: Duration) {
-  Console.print("{@name}: {why}")
-  limits = tasks.Limits { cpu: :total(limit) }
-  slice = tasks.isolated(limits: limits, () => @slice(call))
-  if slice.records.any((id, _) => id >= 0) { panic("a record that can't get in was admitted") }
-  if not slice.refused_seeds.is_empty() { panic("a seed was refused") }
+fn Shape.check_left_out(self, why: Str, call: Call, time_limit: Duration) {
+  limits = Limits { required: call.required }
+  found = timed(
+    "{@name}: {why}",
+    call.seeds,
+    call.budget,
+    id => @links_of(id),
+    limits,
+    call.excluded,
+    time_limit,
+  )
+  require_equal("the records admitted", found.slice.records.count((id, _) => id >= 0), 0)
+  require_equal("the seeds refused", found.slice.refused_seeds.size, 0)
 }
 
 fn main() {
