@@ -27,7 +27,7 @@ fn Reader.new(excluded: [Id]) -> Reader<Id> {
 
   ids = Set.of(excluded)
   proof excluded_are_barred(ids, Map())
-  Reader { excluded: ids, barred: ids, cache: Map() }
+  Reader { barred: copy ids, excluded: ids, cache: Map() }
 }
 
 // This is the only call of the neighbor function.

@@ -108,7 +108,7 @@ fn Chooser.follow<Id, E>(
 }
 
 // A record gets one try, unless it's already in the slice or is excluded.
-fn Chooser.needs_try(self, id: Id) -> Bool {
+inline fn Chooser.needs_try(self, id: Id) -> Bool {
   not (@records.has(id) or @passed_over.has(id) or @reader.excluded.has(id))
 }
 

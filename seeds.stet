@@ -9,7 +9,7 @@ fn Chooser.admit_seeds<Id, E>(
   edit self,
   neighbors: fn(Id) -> List<Link<Id>> fails E,
 ) -> (Map<Id, Shortfall>, List<Id>) fails E {
-  proved require @records.is_empty() and @passed_over.is_empty() and @floors.by_record.is_empty()
+  proved require @records.is_empty() and @floors.by_record.is_empty()
   claim if succeeds { reads_truly(old @reader.cache, @reader.cache, neighbors) }
   claim if succeeds { @is_sound() }
   claim if succeeds and result is (refused, kept_out) {
@@ -68,8 +68,10 @@ fn Chooser.admit_seeds<Id, E>(
   proof refused_seeds_are_misfits(refused, others, @budget, @reader.cache)
   proof refused_are_too_large(refused, others, @records, @budget, @limits, @reader.cache)
 
-  // The seeds that were left out have had their try.
-  @passed_over.extend(refused.keys() + kept_out.keys())
+  // The seeds that were left out have had their try. Copying a Set is quicker than filling one, and
+  // with `=` in place of `replace`, Stet can't yet prove that the Reader keeps its claims.
+  _ = replace(edit @passed_over, kept_out)
+  @passed_over.extend(refused.keys())
   (refused, kept_out.into_list())
 }
 
