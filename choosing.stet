@@ -6,6 +6,7 @@ part of slices
 // The records that have been chosen, in order.
 type Records<Id: Key> = Map<Id, Record<Id>>
 
+// What one call of `extract` was asked for, and what it has chosen and learned so far.
 type Chooser<Id: Key + Copy + Owned> {
   seeds: [Id],
   budget: Size,

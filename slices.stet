@@ -141,27 +141,15 @@ pub fn extract<Id: Key + Copy + Owned, E>(
   limits: Limits = Limits {},
   excluded: [Id] = [],
 ) -> Slice<Id> fails E {
-  claim if succeeds { has_true_links(result.records, neighbors) }
-  claim if succeeds { has_true_reasons(result.records, seeds, limits) }
-  claim if succeeds { loads_safely(result.loading_order, result.records) }
-  claim if succeeds { joins_only_loops(result.loading_order, result.records) }
-  claim if succeeds { fills_in_postponed(result.loading_order, result.records) }
-  claim if succeeds { restores_links(result.loading_order, result.records) }
-  claim if succeeds { are_links_out(result.dropped_links, result.records) }
+  // The records, and their reasons.
   claim if succeeds {
     result.records.size <= budget and is_complete(result.records)
   }
 
-  claim if succeeds {
-    every id in excluded { not result.records.has(id) }
-  }
+  claim if succeeds { has_true_links(result.records, neighbors) }
+  claim if succeeds { has_true_reasons(result.records, seeds, limits) }
 
-  // Only `read_links` calls the neighbor function.
-  claim before Reader<Id>.read_links(_, id) { not excluded.has(id) }
-
-  // Only a try by `admit_candidate` can be a miss, so no seed uses up a link's patience.
-  claim before Chooser<Id>.admit_candidate(_, id) { not seeds.has(id) }
-
+  // Each seed is in the slice, refused or kept out, and only one of those.
   claim if succeeds {
     every seed in seeds {
       if result.kept_out_seeds.has(seed) {
@@ -201,6 +189,7 @@ pub fn extract<Id: Key + Copy + Owned, E>(
     }
   }
 
+  // A link is given up only once it has used up its patience. `follow` claims more of each link.
   claim if succeeds {
     any known: Map<Id, List<Link<Id>>> {
       is_true_cache(known, neighbors)
@@ -216,10 +205,28 @@ pub fn extract<Id: Key + Copy + Owned, E>(
     }
   }
 
+  // Only a try by `admit_candidate` can be a miss, so no seed uses up a link's patience.
+  claim before Chooser<Id>.admit_candidate(_, id) { not seeds.has(id) }
+
+  // No excluded record is in the slice, or is given to `read_links`, which alone calls `neighbors`.
+  claim before Reader<Id>.read_links(_, id) { not excluded.has(id) }
+  claim if succeeds {
+    every id in excluded { not result.records.has(id) }
+  }
+
+  // The loading order, and the optional links. `restores_links` follows from the claim above it.
+  claim if succeeds { loads_safely(result.loading_order, result.records) }
+  claim if succeeds { joins_only_loops(result.loading_order, result.records) }
+  claim if succeeds { fills_in_postponed(result.loading_order, result.records) }
+  claim if succeeds { restores_links(result.loading_order, result.records) }
+  claim if succeeds { are_links_out(result.dropped_links, result.records) }
+
   var chooser = Chooser<Id> { seeds, budget, limits, reader: Reader.new(excluded) }
   (refused_seeds, kept_out_seeds) = chooser.admit_seeds(neighbors)
   spec read_for_seeds = chooser.reader.cache
   given_up_links = chooser.admit_neighbors(neighbors)
+
+  // No link has brought in a seed that was left out.
   spec others = eligible(seeds, kept_out_seeds)
   spec cache = chooser.reader.cache
   records = take chooser.records

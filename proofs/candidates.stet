@@ -1,4 +1,5 @@
-// Why a candidate that's passed over is still a misfit when the slice is finished.
+// What holds while links are followed, and why a candidate that's passed over is still a misfit
+// when the slice is finished.
 
 part of slices
 

@@ -16,6 +16,7 @@ spec fn are_settled<Id: Key + Copy>(
     and are_true_refusals(refused, seeds, budget, cache)
 }
 
+// Each record of the slice holds the links that the cache has for it.
 spec fn is_cached<Id: Key>(records: Records<Id>, cache: LinkCache<Id>) -> Bool {
   every id, record in records { cache.has(id) and cache[id] == record.links }
 }
