@@ -4,6 +4,9 @@
 // true as the slice grows. A search that comes to the record adds those of its own records that no
 // floor has counted, and stops if that's too many for its room.
 //
+// Floors are found by studying some of the searches that overflow, which means that they gathered
+// more records than they had room for.
+//
 // Say that the slice is H alone, and the budget is 14. H leads to the orders A1 to A40, and then to
 // the list L. Each order requires L, which has 12 parts, so an order needs one place too many.
 // 1. The search for A1 overflows. It's studied: A1, L and the last part become suspects.
@@ -15,7 +18,7 @@
 // 5. L gets in when its own turn comes, since 14 is within the budget. That's why a floor is a
 //    number, and not just a mark that a record is too large.
 //
-// A floor only cuts short a search that would have overflowed, so it never changes the slice.
+// A floor only cuts short a search whose bundle can't fit, so it never changes the slice.
 
 part of slices
 
@@ -29,8 +32,8 @@ type Floors<Id: Key> {
   suspects: Set<Id> = Set(),
 }
 
-// The next two numbers are rough trade-offs, and nothing depends on their exact values. Changing
-// one leaves every slice the same, but can change which calls of the neighbor function are spared.
+// The next two numbers are rough trade-offs, and not worked out from anything. Changing one leaves
+// every slice the same, but can change which calls of the neighbor function are spared.
 
 // Studying a search costs about as much as the search did, and is wasted if nothing large is
 // shared. Studying every overflow would about double the time then, while studying one in 64 finds
