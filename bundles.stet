@@ -35,6 +35,7 @@ fn Reader.read_links<Id, E>(edit self, id: Id, neighbors: fn(Id) -> List<Link<Id
     fails E {
   proved require not @excluded.has(id)
   claim if succeeds { @cache.has(id) }
+  claim every other, _ in @cache { other == id or (old @cache).has(other) }
   claim if succeeds { reads_truly(old @cache, @cache, neighbors) }
 
   if not @cache.has(id) { @cache[id] = neighbors(id) }

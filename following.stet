@@ -124,8 +124,13 @@ fn Chooser.admit_candidate<Id, E>(
   proved require @is_sound() and @needs_try(candidate) and @leads_to(source, candidate, reason)
   claim if succeeds { reads_truly(old @reader.cache, @reader.cache, neighbors) }
   claim if succeeds { @is_sound() and @has_grown_from(old self) }
+  claim if succeeds { result == @records.has(candidate) }
   claim if succeeds {
-    result == @records.has(candidate) and (result or @passed_over.has(candidate))
+    if result {
+      adds_bundle(old @records, @records, candidate, reason, @records.value_at(source).distance + 1)
+    } else {
+      identical(@records, old @records) and @passed_over.has(candidate)
+    }
   }
 
   room = @limits.largest_bundle(@room())

@@ -181,7 +181,7 @@ proof fn admission_is_sound<Id: Key + Copy + Owned>(
   require is_explained(bundle, candidate, reason, after.reader.cache)
   require ends_with(after.records, before.records.size, bundle, distance)
 
-  claim after.is_sound()
+  claim after.is_sound() and adds_bundle(before.records, after.records, candidate, reason, distance)
 
   cache = after.reader.cache
   bundle_is_added(before.records, after.records, bundle, candidate, reason, distance, cache)
