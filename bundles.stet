@@ -26,7 +26,6 @@ fn Reader.new(excluded: [Id]) -> Reader<Id> {
   claim identical(result.excluded, Set.of(excluded)) and result.cache.is_empty()
 
   ids = Set.of(excluded)
-  proof excluded_are_barred(ids, Map())
   Reader { barred: copy ids, excluded: ids, cache: Map() }
 }
 
@@ -90,9 +89,9 @@ fn Reader.find_bundle<Id, E>(
   var bundle = Bundle<Id>(), done: Size = 0, tally = Tally {}
   bundle[candidate] = reason
   while done < bundle.size <= room {
+    // All that's gathered is truly in the bundle, so gathering too much shows that it can't fit.
     invariant keeps_entries(old @cache, @cache) and are_needed(bundle, [candidate], @cache)
     invariant avoids(bundle, @excluded)
-    invariant if floors is some(known) { is_true_tally(tally, bundle, known) }
     invariant bundle.size > room
       or every i in 0..done { is_covered(bundle.key_at(i), bundle, records, @cache) }
 

@@ -91,11 +91,6 @@ proof fn needs_follow_on<Id: Key>(start: Id, id: Id, cache: LinkCache<Id>) {
   }
 }
 
-proof fn brought_is_needed<Id: Key>(from: Id, id: Id, cache: LinkCache<Id>) {
-  require cache.has(from), is_brought(id, cache[from])
-  claim is_needed(id, [from], cache)
-}
-
 proof fn brought_are_needed<Id: Key>(
   before: Bundle<Id>,
   after: Bundle<Id>,

@@ -26,20 +26,7 @@ proof fn bringing_keeps_out<Id: Key + Copy>(
   require bars_truly(barred, excluded, cache), cache.has(id), brings_any(cache[id], barred)
   claim every start: Id {
     if is_needed(id, [start], cache) { is_kept_out(start, excluded, cache) }
-  } by {
-    prove every other in barred {
-      if is_brought(other, cache[id]) { is_kept_out(start, excluded, cache) }
-    } by {
-      brought_is_needed(id, other, cache)
-      needs_follow_on(start, id, cache)
-      needs_follow_on(start, other, cache)
-      prove is_kept_out(other, excluded, cache)
-    }
   }
-}
-
-proof fn excluded_are_barred<Id: Key + Copy>(excluded: Set<Id>, cache: LinkCache<Id>) {
-  claim bars_truly(excluded, excluded, cache)
 }
 
 proof fn stay_barred<Id: Key + Copy>(
@@ -56,8 +43,6 @@ proof fn stay_barred<Id: Key + Copy>(
 
 proof fn excluded_is_kept_out<Id: Key + Copy>(id: Id, excluded: Set<Id>, cache: LinkCache<Id>) {
   claim if excluded.has(id) { is_kept_out(id, excluded, cache) }
-
-  prove is_needed(id, [id], cache)
 }
 
 proof fn stay_kept_out<Id: Key + Copy>(

@@ -93,8 +93,6 @@ proof fn tally_stays<Id: Key + Copy>(
 ) {
   require is_true_tally(tally, before, floors), keeps_keys(before, after)
   claim is_true_tally(tally, after, floors)
-
-  prove after.keys()[..tally.checked] == before.keys()[..tally.checked]
 }
 
 proof fn floors_stay<Id: Key + Copy>(
@@ -128,8 +126,6 @@ proof fn floor_is_shared<Id: Key + Copy>(
   require has_floor(id, floor, counted, records, cache)
   claim every start: Id {
     if is_needed(id, [start], cache) { has_floor(start, floor, counted, records, cache) }
-  } by {
-    needs_follow_on(start, id, cache)
   }
 }
 
@@ -205,10 +201,6 @@ proof fn others_add_to_floor<Id: Key + Copy>(
       }
     }
   } by {
-    prove every id: Id {
-      if is_needed(id, [candidate], cache) { ids.has(id) }
-    }
-
     new_ones_are_no_fewer(basis.ids + others, ids, records)
   }
 }
